@@ -1,0 +1,7 @@
+import ./equatorial { Position }
+
+pub fn position(ra: F64, dec: F64) -> Position {
+  Position.from_degrees(ra, dec) else panic("that's a position")
+}
+
+pub fn is_near(a: F64, b: F64, within: F64) -> Bool { (a - b).abs() <= within }
