@@ -1,3 +1,4 @@
+import time
 import ./equatorial { Position }
 
 pub fn position(ra: F64, dec: F64) -> Position {
@@ -5,3 +6,5 @@ pub fn position(ra: F64, dec: F64) -> Position {
 }
 
 pub fn is_near(a: F64, b: F64, within: F64) -> Bool { (a - b).abs() <= within }
+
+pub fn moment(text: Str) -> Moment { time.parse(text) else panic("that's a time") }
