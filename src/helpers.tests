@@ -8,3 +8,5 @@ pub fn position(ra: F64, dec: F64) -> Position {
 pub fn is_near(a: F64, b: F64, within: F64) -> Bool { (a - b).abs() <= within }
 
 pub fn moment(text: Str) -> Moment { time.parse(text) else panic("that's a time") }
+
+pub fn date(text: Str) -> time.Date { time.Date.parse(text) else panic("that's a date") }
