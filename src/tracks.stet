@@ -1,0 +1,74 @@
+// What's known of one target's position in each minute of a night.
+import ./intervals { Interval }
+import ./spans { Span }
+
+// Why a span wasn't refined.
+pub table Reason | message: Str {
+  not_fetched    | "it hasn't been fetched"
+  out_of_budget  | "the request budget ran out"
+  too_fast       | "even one-minute spans exceed the tolerance"
+}
+
+pub type Coverage = checked(Frozen<Span>) | unrefined(Reason)
+
+// `tolerance` is in degrees.
+pub type Track { pub readonly tolerance: F64, pub readonly minutes: List<Coverage> }
+  // A minute only has a position if it's inside a span that passed the midpoint check.
+  claim every minute, coverage in @minutes {
+    if coverage is :checked(span) { span.interval.has(minute) and span.miss() <= @tolerance }
+  }
+
+pub fn Track.new(minute_count: Size, tolerance: F64) -> Track {
+  Track { tolerance, minutes: List.filled(minute_count, Coverage.unrefined(:not_fetched)) }
+}
+
+// Takes the span's positions if it passes the midpoint check, and returns whether it did. The
+// night's last span may go on past dawn.
+pub fn Track.accept(edit self, span: Span) -> Bool {
+  claim result == (span.miss() <= @tolerance)
+
+  passes = span.miss() <= @tolerance
+  if passes {
+    kept = Frozen.of(span)
+    for minute in span.interval.start..min(span.interval.end, @minutes.size) {
+      @minutes[minute] = :checked(kept)
+    }
+  }
+
+  passes
+}
+
+pub fn Track.give_up(edit self, interval: Interval, reason: Reason) {
+  for minute in interval.start..min(interval.end, @minutes.size) {
+    @minutes[minute] = :unrefined(reason)
+  }
+}
+
+pub data Gap { interval: Interval, reason: Reason }
+
+// Returns the unrefined spans, with neighbors joined if they have the same reason.
+pub fn Track.gaps(self) -> List<Gap> {
+  claim every minute, coverage in @minutes {
+    if coverage is :unrefined(reason) {
+      any gap in result { gap.interval.has(minute) and gap.reason == reason }
+    }
+  }
+
+  claim every gap in result {
+    gap.interval.end <= @minutes.size
+      and every minute in gap.interval.start..gap.interval.end { @minutes[minute] is :unrefined(_) }
+  }
+
+  var gaps = List<Gap>()
+  for minute, coverage in @minutes {
+    :unrefined(reason) = coverage else continue
+    last = gaps.size - 1
+    if last >= 0 and gaps[last].interval.end == minute and gaps[last].reason == reason {
+      gaps[last].interval.end = minute + 1
+    } else {
+      gaps.push(Gap { interval: Interval { start: minute, end: minute + 1 }, reason })
+    }
+  }
+
+  gaps
+}
