@@ -1,6 +1,6 @@
 import arrays
 import time
-import ./equatorial { Position }
+import ./equatorial { Position, unit_vector }
 import ./intervals { Interval }
 import ./spans { Span }
 
@@ -17,4 +17,15 @@ pub fn date(text: Str) -> time.Date { time.Date.parse(text) else panic("that's a
 // Returns a span along the equator, with these five right ascensions.
 pub fn equator_span(start: Size, end: Size, degrees: [F64; 5]) -> Span {
   Span { interval: Interval { start, end }, samples: arrays.map(degrees, ra => position(ra, 0.0)) }
+}
+
+// An asteroid that passes in a straight line. It's closest at `minute`, when it's at `ra` and `dec`
+// and heading east, and `minutes_to_45` later it has moved 45 degrees.
+pub data Flyby { ra: F64, dec: F64, minute: F64, minutes_to_45: F64 }
+
+pub fn Flyby.position_at(self, second: Int) -> Position {
+  along = (F64(second) / 60.0 - @minute) / @minutes_to_45
+  v = unit_vector(@ra, @dec) + unit_vector(@ra + 90.0, 0.0) * along
+  ra = v.y.atan2(v.x).to_degrees()
+  position(if ra < 0.0 { ra + 360.0 } else { ra }, v.z.atan2(v.xy().length()).to_degrees())
 }

@@ -1,0 +1,85 @@
+// Decides what to fetch: each target's whole night in coarse spans, and then each span that fails
+// the midpoint check again, in finer ones.
+import ./equatorial { Position }
+import ./intervals { Interval }
+import ./spans { Span, legs_per_span }
+import ./tracks { Reason, Track }
+
+pub type SpanMinutes = Int where 1 <= it <= 24 * 60
+
+// What one request covers, which is equal spans end to end from the minute `start`.
+pub data Grid { start: Size, span_minutes: SpanMinutes, span_count: Size }
+
+// Neighboring spans share a sample.
+pub fn Grid.sample_count(self) -> Int { @span_count * legs_per_span + 1 }
+
+fn Grid.end(self) -> Int { @start + @span_minutes * @span_count }
+
+fn Grid.split(self, positions: [Position]) -> List<Span> {
+  require positions.size == @sample_count()
+
+  List.filled_by(@span_count, i => {
+    start = @start + i * @span_minutes
+    own = positions[i * legs_per_span..]
+    Span {
+      interval: Interval { start, end: start + @span_minutes },
+      samples: [own[0], own[1], own[2], own[3], own[4]],
+    }
+  })
+}
+
+// Returns a grid that covers exactly `interval`, with shorter spans. The miss shrinks with the
+// square of a span's length, and they're made half as long as that calls for, so that one more
+// request is usually enough.
+fn finer_grid(interval: Interval, miss: F64, tolerance: F64) -> Grid {
+  require 2 <= interval.length() <= 24 * 60
+  claim result.start == interval.start and result.end() == interval.end
+  claim result.span_minutes < interval.length()
+
+  length = interval.length()
+  wanted = F64(length) * (tolerance / miss).sqrt() / 2.0
+  var span_minutes: SpanMinutes = 1
+  for candidate in 2..length {
+    if length % candidate == 0 and F64(candidate) <= wanted { span_minutes = candidate }
+  }
+
+  Grid { start: interval.start, span_minutes, span_count: length / span_minutes }
+}
+
+type Job { target: Size, grid: Grid }
+
+// Returns a track for each target, over a night of `minute_count` minutes. `fetch` is given a
+// target's index, and returns its position at each of a grid's samples.
+pub fn refine(
+  target_count: Size,
+  minute_count: Size,
+  step: SpanMinutes,
+  tolerance: F64,
+  fetch: fn(Size, Grid) -> List<Position> fails Reason,
+) -> List<Track> {
+  require minute_count > 0
+
+  var tracks = List.filled(target_count, Track.new(minute_count, tolerance))
+  var jobs = Deque<Job>()
+  coarse = Grid { start: 0, span_minutes: step, span_count: minute_count.ceil_div(step) }
+  for target in 0..target_count { jobs.push_back(Job { target, grid: coarse }) }
+
+  while jobs.pop_front() is some(job) {
+    edit track = tracks[job.target]
+    positions = fetch(job.target, job.grid) catch reason {
+      track.give_up(Interval { start: job.grid.start, end: job.grid.end() }, reason)
+      continue
+    }
+
+    for span in job.grid.split(positions) {
+      if span.interval.start >= minute_count or track.accept(span) { continue }
+      if span.interval.length() == 1 {
+        track.give_up(span.interval, :too_fast)
+      } else {
+        jobs.push_back(Job { ..job, grid: finer_grid(span.interval, span.miss(), tolerance) })
+      }
+    }
+  }
+
+  tracks
+}
