@@ -1,7 +1,10 @@
 import arrays
 import time
 import ./equatorial { Position, unit_vector }
+import ./frames { Site }
 import ./intervals { Interval }
+import ./night { Night }
+import ./refinement { Grid }
 import ./spans { Span }
 
 pub fn position(ra: F64, dec: F64) -> Position {
@@ -28,4 +31,31 @@ pub fn Flyby.position_at(self, second: Int) -> Position {
   v = unit_vector(@ra, @dec) + unit_vector(@ra + 90.0, 0.0) * along
   ra = v.y.atan2(v.x).to_degrees()
   position(if ra < 0.0 { ra + 360.0 } else { ra }, v.z.atan2(v.xy().length()).to_degrees())
+}
+
+pub fn Flyby.positions(self, grid: Grid) -> List<Position> {
+  List.filled_by(
+    grid.sample_count(),
+    i => @position_at(grid.start * 60 + i * grid.span_minutes * 15),
+  )
+}
+
+pub const kitt_peak = Site { latitude: 31.96, longitude: -111.6, elevation: 2096.0 }
+
+pub fn night_at(site: Site, evening: Str) -> Night {
+  Night.find(site, date(evening), -18.0) else panic("it gets dark")
+}
+
+pub type Thousandths = Int where 0 <= it <= 1000
+
+// Generated numbers for a flyby anywhere in the sky, from a very close one to a distant one.
+pub data FlybyDraw { ra: Thousandths, dec: Thousandths, minute: Thousandths, distance: Thousandths }
+
+pub fn FlybyDraw.flyby(self) -> Flyby {
+  Flyby {
+    ra: F64(@ra) * 0.36,
+    dec: F64(@dec) * 0.18 - 90.0,
+    minute: F64(@minute) * 0.7,
+    minutes_to_45: F64(1.012).powi(@distance),
+  }
 }

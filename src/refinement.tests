@@ -1,5 +1,5 @@
 import ./equatorial { separation }
-import ./helpers { Flyby }
+import ./helpers { Flyby, FlybyDraw }
 import ./tracks { Gap }
 
 const tolerance = 10.0 / 3600.0
@@ -14,9 +14,7 @@ fn refine_flybys(flybys: [Flyby], budget: Int = 10_000, step: SpanMinutes = 60) 
   tracks = refine(flybys.size, 590, step, tolerance, (target, grid) => {
     if requests.size == budget { fail Reason.out_of_budget }
     requests.push((target, grid))
-    List.filled_by(grid.sample_count(), i => {
-      flybys[target].position_at(grid.start * 60 + i * grid.span_minutes * 15)
-    })
+    flybys[target].positions(grid)
   })
 
   Outcome { tracks, requests }
@@ -72,22 +70,12 @@ test "a target that whips past the pole is too fast only there" {
   expect_on_course(track, polar)
 }
 
-type Thousandths = Int where 0 <= it <= 1000
-
 test "whatever the flyby and the budget, each minute is on course or has a reason" (
-  ra: Thousandths,
-  dec: Thousandths,
-  minute: Thousandths,
-  distance: Thousandths,
+  draw: FlybyDraw,
   step: SpanMinutes,
   budget: u8,
 ) {
-  flyby = Flyby {
-    ra: F64(ra) * 0.36,
-    dec: F64(dec) * 0.18 - 90.0,
-    minute: F64(minute) * 0.7,
-    minutes_to_45: F64(1.012).powi(distance),
-  }
+  flyby = draw.flyby()
 
   track = refine_flybys([flyby], Int(budget), step).tracks[0]
   expect track.gaps().all(gap => gap.reason is :out_of_budget | :too_fast)

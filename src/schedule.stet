@@ -1,0 +1,45 @@
+// The windows in which a target can be observed.
+import ./intervals { Interval, runs }
+import ./limits { Limits, Sight }
+import ./night { Night }
+import ./tracks { Track }
+
+// Returns none for a minute that wasn't refined.
+pub fn sight_at(track: Track, night: Night, minute: Int) -> Sight? {
+  :checked(span) = track.minutes[minute] else return none
+  Sight.of(span, track.tolerance, minute, night.minutes[minute])
+}
+
+pub fn windows(track: Track, night: Night, limits: Limits) -> List<Interval> {
+  require track.minutes.size == night.minutes.size
+
+  // Every scheduled minute keeps to each limit.
+  claim every window in result {
+    window.end <= night.minutes.size and every minute in window.start..window.end {
+      sight_at(track, night, minute) is some(sight)
+        and sight.worst_airmass() <= limits.max_airmass
+        and sight.worst_moon_separation() >= limits.min_moon_separation
+        and every obstacle in limits.horizon { not obstacle.may_hide(sight) }
+    }
+  }
+
+  // Nobody is sent to a position that wasn't checked.
+  claim every window in result {
+    every minute in window.start..window.end {
+      track.minutes[minute] is :checked(span)
+        and span.interval.has(minute)
+        and span.miss() <= track.tolerance
+    }
+  }
+
+  // No minute that could be used is left out.
+  claim every minute in 0..night.minutes.size {
+    if sight_at(track, night, minute) is some(sight) and limits.allow(sight) {
+      any window in result { window.has(minute) }
+    }
+  }
+
+  runs(List.filled_by(night.minutes.size, minute => {
+    sight_at(track, night, minute) is some(sight) and limits.allow(sight)
+  }))
+}
