@@ -46,25 +46,39 @@ fn finer_grid(interval: Interval, miss: F64, tolerance: F64) -> Grid {
   Grid { start: interval.start, span_minutes, span_count: length / span_minutes }
 }
 
-type Job { target: Size, grid: Grid }
+// A request that's waiting to be made.
+type Job { target: Size, grid: Grid, worth: Int }
+
+// The budget may run out at any point, so the spans that are worth most go first, and then the
+// longest and the earliest.
+fn Job.rank(self) -> (Int, Int, Int, Int) {
+  (-@worth, @grid.start - @grid.end(), @grid.start, @target)
+}
+
+fn goes_first(a: Job, b: Job) -> Bool { a.rank() < b.rank() }
 
 // Returns a track for each target, over a night of `minute_count` minutes. `fetch` is given a
-// target's index, and returns its position at each of a grid's samples.
+// target's index, and returns its position at each of a grid's samples. `worth` says how much it
+// would help to refine a span that failed the check.
 pub fn refine(
   target_count: Size,
   minute_count: Size,
   step: SpanMinutes,
   tolerance: F64,
+  worth: fn(Span) -> Size,
   fetch: fn(Size, Grid) -> List<Position> fails Reason,
 ) -> List<Track> {
   require minute_count > 0
 
   var tracks = List.filled(target_count, Track.new(minute_count, tolerance))
-  var jobs = Deque<Job>()
+  var jobs = Heap<Job>()
   coarse = Grid { start: 0, span_minutes: step, span_count: minute_count.ceil_div(step) }
-  for target in 0..target_count { jobs.push_back(Job { target, grid: coarse }) }
+  for target in 0..target_count {
+    // Every target gets its coarse request before any gets a second.
+    jobs.push(Job { target, grid: coarse, worth: Int.max_value() }, goes_first)
+  }
 
-  while jobs.pop_front() is some(job) {
+  while jobs.pop(goes_first) is some(job) {
     edit track = tracks[job.target]
     positions = fetch(job.target, job.grid) catch reason {
       track.give_up(Interval { start: job.grid.start, end: job.grid.end() }, reason)
@@ -76,7 +90,8 @@ pub fn refine(
       if span.interval.length() == 1 {
         track.give_up(span.interval, :too_fast)
       } else {
-        jobs.push_back(Job { ..job, grid: finer_grid(span.interval, span.miss(), tolerance) })
+        grid = finer_grid(span.interval, span.miss(), tolerance)
+        jobs.push(Job { target: job.target, grid, worth: worth(span) }, goes_first)
       }
     }
   }

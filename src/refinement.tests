@@ -11,11 +11,18 @@ type Outcome { tracks: List<Track>, requests: List<(Int, Grid)> }
 // Refines a night of 590 minutes.
 fn refine_flybys(flybys: [Flyby], budget: Int = 10_000, step: SpanMinutes = 60) -> Outcome {
   var requests = List<(Int, Grid)>()
-  tracks = refine(flybys.size, 590, step, tolerance, (target, grid) => {
-    if requests.size == budget { fail Reason.out_of_budget }
-    requests.push((target, grid))
-    flybys[target].positions(grid)
-  })
+  tracks = refine(
+    flybys.size,
+    590,
+    step,
+    tolerance,
+    _ => 0,
+    (target, grid) => {
+      if requests.size == budget { fail Reason.out_of_budget }
+      requests.push((target, grid))
+      flybys[target].positions(grid)
+    },
+  )
 
   Outcome { tracks, requests }
 }

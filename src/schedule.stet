@@ -2,6 +2,7 @@
 import ./intervals { Interval, runs }
 import ./limits { Limits, Sight }
 import ./night { Night }
+import ./spans { Span }
 import ./tracks { Track }
 
 // Returns none for a minute that wasn't refined.
@@ -42,4 +43,15 @@ pub fn windows(track: Track, night: Night, limits: Limits) -> List<Interval> {
   runs(List.filled_by(night.minutes.size, minute => {
     sight_at(track, night, minute) is some(sight) and limits.allow(sight)
   }))
+}
+
+// Estimates how many of a span's minutes would be scheduled if it were refined. It's only a guide
+// to where requests are best spent.
+pub fn promising_minutes(span: Span, night: Night, limits: Limits) -> Size {
+  var count: Size = 0
+  for minute in span.interval.start..min(span.interval.end, night.minutes.size) {
+    if limits.allow(Sight.of(span, 0.0, minute, night.minutes[minute])) { count += 1 }
+  }
+
+  count
 }

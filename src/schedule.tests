@@ -4,11 +4,12 @@ import ./helpers { Flyby, FlybyDraw, Thousandths, is_near, kitt_peak, night_at }
 import ./limits { Obstacle }
 import ./refinement { refine }
 import ./sun_moon
+import ./tracks { Reason }
 
 const usual = Limits { max_airmass: 2.0, min_moon_separation: 30.0 }
 
 fn follow(flyby: Flyby, night: Night) -> Track {
-  refine(1, night.minutes.size, 60, 10.0 / 3600.0, (_, grid) => flyby.positions(grid))[0]
+  refine(1, night.minutes.size, 60, 10.0 / 3600.0, _ => 0, (_, grid) => flyby.positions(grid))[0]
 }
 
 fn star(ra: F64, dec: F64) -> Flyby { Flyby { ra, dec, minute: 0.0, minutes_to_45: 1e12 } }
@@ -34,6 +35,28 @@ test "an unrefined span splits a window" {
   track.give_up(Interval { start: 300, end: 360 }, :out_of_budget)
   [before, after] = windows(track, night, usual) else panic("there are two windows")
   expect before.end == 300 and after.start == 360
+}
+
+test "a small budget is spent where the target is up" {
+  night = night_at(kitt_peak, "2027-01-07")
+  late_riser = Flyby { ra: 170.0, dec: 10.0, minute: 0.0, minutes_to_45: 2000.0 }
+  var requests = List<Int>()
+  [track] = refine(
+    1,
+    night.minutes.size,
+    60,
+    1.0 / 3600.0,
+    span => promising_minutes(span, night, usual),
+    (_, grid) => {
+      if requests.size == 3 { fail Reason.out_of_budget }
+      requests.push(grid.start)
+      late_riser.positions(grid)
+    },
+  ) else panic("there's one track")
+
+  // It climbs to 30 degrees in the seventh hour, so the eighth is the first that is all usable.
+  expect requests == [0, 420, 480]
+  expect windows(track, night, usual) == [Interval { start: 420, end: 540 }]
 }
 
 type DayOfMonth = Int where 1 <= it <= 31
