@@ -59,3 +59,9 @@ pub fn FlybyDraw.flyby(self) -> Flyby {
     minutes_to_45: F64(1.012).powi(@distance),
   }
 }
+
+// Returns the most arrivals that any window holds, counting both of its ends.
+pub fn busiest_window(arrivals_ms: [Int], window: Duration) -> Int {
+  counts = arrivals_ms.map(first => arrivals_ms.count(at => first <= at <= first + window.ms()))
+  counts.max() else 0
+}

@@ -1,0 +1,71 @@
+import client
+import fake_net
+import test_peers { Step, response_steps, with_peers }
+import ./helpers { busiest_window }
+
+with fake_net, Http = client.new_pool(quiet: true)
+
+const three_a_minute = RateLimit { max_requests: 3, window: 1m }
+
+// What becomes of a request. `delay_ms` is how long it's held up before the server counts it.
+type Fate =
+  | answered(delay_ms: Delay)
+  | refused
+  | late_after_error(delay_ms: Delay)
+  | dropped
+  | stalled
+
+type Delay = Int where 0 <= it <= 30_000
+
+// Sends a request for each fate, and returns when the server counted each.
+fn arrivals(fates: [Fate], before_each: concurrent fn(edit Pacer) = no_pause) -> List<Int> {
+  site = web.site("http://ephemeris:80") catch _ { panic("that's an address") }
+  var counted = List<Int>()
+  outcome = with_peers(
+    24h,
+    [test_peers.Server { port: 80 }],
+    [],
+    (event, received) => {
+      if test_peers.read_http_message(edit received) is none { return [] }
+      (delay_ms, steps): (Int, List<Step>) = match fates[counted.size] {
+        :answered(ms) => (ms, response_steps(ms, 200, ""))
+        :refused => (0, response_steps(0, 429, ""))
+        :late_after_error(ms) => (ms, response_steps(0, 502, ""))
+        :dropped => (max_lateness.ms(), [Step { action: :reset }])
+        :stalled => (45_000, [])
+      }
+
+      counted.push(event.at_ms + delay_ms)
+      steps
+    },
+    () => {
+      var pacer = Pacer(site, three_a_minute)
+      for _ in fates {
+        before_each(edit pacer)
+        _ = pacer.get("/")
+      }
+    },
+  )
+  expect outcome.result is not none and counted.size == fates.size
+  counted
+}
+
+fn no_pause(edit _pacer: Pacer) {}
+
+test "a window's worth goes at once, and the next waits no longer than it has to" {
+  expect arrivals(List.filled(7, Fate.answered(0))).map(ms => ms / 1000)
+    == [0, 0, 0, 61, 61, 61, 122]
+}
+
+test "a request that was held up counts from when it arrived" {
+  fates: List<Fate> = [:answered(15_000), :answered(0), :answered(0), :answered(0)]
+  expect arrivals(fates).map(ms => ms / 1000) == [15, 15, 15, 76]
+}
+
+test "a pause holds back the next request" {
+  expect arrivals([:refused, :refused], pacer => pacer.pause(7s)).map(ms => ms / 1000) == [7, 14]
+}
+
+test "whatever becomes of the requests, no window has too many" (fates: [Fate; 10]) {
+  expect busiest_window(arrivals(fates), 1m) <= 3
+}
