@@ -32,6 +32,8 @@ pub fn Pacer.new(site: web.Site, limit: RateLimit) -> Pacer {
   }
 }
 
+pub fn Pacer.window_length(self) -> Duration { @limit.per }
+
 // Holds the next request back for at least this long.
 pub fn Pacer.pause(edit self, duration: Duration) {
   @paused_until = max(@paused_until, Clock.monotonic() + duration)

@@ -7,6 +7,12 @@ pub table Reason | message: Str {
   not_fetched    | "it hasn't been fetched"
   out_of_budget  | "the request budget ran out"
   too_fast       | "even one-minute spans exceed the tolerance"
+  unknown_target | "the server doesn't know this target"
+  rejected       | "the server rejected the request"
+  bad_reply      | "the server's reply wasn't the positions that were asked for"
+  no_answer      | "the server failed to answer"
+  unreachable    | "the server couldn't be reached"
+  throttled      | "the server is refusing more requests"
 }
 
 pub type Coverage = checked(Frozen<Span>) | unrefined(Reason)

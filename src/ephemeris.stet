@@ -1,0 +1,120 @@
+// The ephemeris server's protocol, which README.md describes, and the run's budget of requests.
+import json { Json }
+import time { Timestamp }
+import web
+import ./equatorial { Position }
+import ./frames { Site }
+import ./pacing { Pacer }
+import ./tracks { Reason }
+
+const max_tries = 3
+const retry_delay: Duration = 1s
+
+// If the server asks for a longer wait, it's better to print the plan that there is.
+const max_pause: Duration = 1h
+
+// A target's position at `count` times, which are `step_seconds` apart.
+pub data Query { target: Text, start: Moment, step_seconds: Int, count: Int }
+
+pub type Ephemeris {
+  pacer: Pacer,
+  observer: Site,
+  pub readonly requests_left: Size,
+  stopped_by: Reason? = none,  // trouble that any other request would meet too
+}
+
+pub fn Ephemeris.new(take pacer: Pacer, observer: Site, budget: Size) -> Ephemeris {
+  Ephemeris { pacer, observer, requests_left: budget }
+}
+
+pub fn Ephemeris.positions(edit self, query: Query) -> List<Position> fails Reason {
+  // Every request comes out of the budget, which can't go below zero.
+  claim web.Http.send.calls.size <= old @requests_left - @requests_left
+  claim if succeeds { result.size == query.count }
+
+  if @stopped_by is some(reason) { fail reason }
+  var trouble = Reason.no_answer
+  for _ in 0..max_tries {
+    if @requests_left == 0 { fail Reason.out_of_budget }
+    @requests_left -= 1
+    outcome = @ask(query)
+    if outcome is :response(response) and response.status == 200 {
+      return read_positions(response.body, query)
+    }
+
+    Log.line("{query.target}: {outcome.describe()}")
+    trouble = reason_for(outcome)
+    if trouble is :unknown_target | :rejected | :bad_reply { fail trouble }
+    @back_off(outcome)
+  }
+
+  if trouble is :unreachable | :throttled { @stopped_by = trouble }
+  fail trouble
+}
+
+fn Ephemeris.ask(edit self, query: Query) -> web.SendResult {
+  Query { target, step_seconds, count, .. } = query
+  Site { latitude, longitude, elevation } = @observer
+  start = Timestamp.of(query.start)
+  @pacer.get(
+    "/positions?target={target}&latitude={latitude}&longitude={longitude}&elevation={elevation}&start={start}&step={step_seconds}&count={count}"
+  )
+}
+
+fn reason_for(outcome: web.SendResult) -> Reason {
+  match outcome {
+    :response(response) => reason_for_status(response.status)
+    :too_large(status, _) => reason_for_status(status)
+    :truncated(status, _) => if status == 200 { :no_answer } else { reason_for_status(status) }
+    :lost(_) | :timed_out | :canceled(_) => :no_answer
+    :not_sent(_) => :unreachable
+    :invalid(_) => :rejected
+  }
+}
+
+table reason_for_status(status: u16) -> Reason {
+  200..=299        => :bad_reply
+  404              => :unknown_target
+  429              => :throttled
+  408 or 500..=599 => :no_answer
+  else             => :rejected
+}
+
+// Waits as long as the server asks. A 429 that doesn't say is given a whole window to clear.
+fn Ephemeris.back_off(edit self, outcome: web.SendResult) fails Reason {
+  asked = if outcome is :response(response) { response.retry_after(Clock.now()) } else { none }
+  if asked is some(duration) and duration > max_pause {
+    @stopped_by = Reason.throttled
+    fail Reason.throttled
+  }
+
+  @pacer.pause(
+    asked else if outcome.status() == 429 { @pacer.window_length() } else { retry_delay }
+  )
+}
+
+data Reply is Json { positions: List<Row> }
+data Row is Json { time: Moment, ra: F64, dec: F64 }
+
+fn read_positions(body: [u8], query: Query) -> List<Position> fails Reason {
+  reply = json.decode<Reply>(body) catch e { fail bad_reply(query, "{e}") }
+  if reply.positions.size != query.count {
+    fail bad_reply(query, "it has {reply.positions.size} positions, not {query.count}")
+  }
+
+  var positions = List<Position>()
+  for i, row in reply.positions {
+    due = query.start + 1s * query.step_seconds * i
+    if row.time != due { fail bad_reply(query, "it has {row.time} in place of {due}") }
+    position = Position.from_degrees(row.ra, row.dec)
+      else fail bad_reply(query, "its position at {due} is out of range")
+    positions.push(position)
+  }
+
+  positions
+}
+
+fn bad_reply(query: Query, problem: LogLine) -> Reason {
+  Log.line("{query.target}: can't use the server's reply: {problem}")
+  :bad_reply
+}

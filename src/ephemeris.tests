@@ -1,0 +1,114 @@
+import client
+import fake_net
+import test_peers { Step, with_peers }
+import ./helpers { kitt_peak, moment, position }
+import ./pacing { RateLimit }
+
+with fake_net, Http = client.new_pool(quiet: true)
+
+const two_rows = `
+  {"positions": [
+    {"time": "2027-01-08T02:00:00Z", "ra": 359.5, "dec": -10},
+    {"time": "2027-01-08T02:15:00Z", "ra": 0.25, "dec": -10.5, "magnitude": 19}
+  ]}
+  `
+
+fn reply(status: Int, body: Str = "", header: Str = "") -> List<Step> {
+  head = "HTTP/1.1 {status} X\r\n{header}content-length: {body.size}\r\n\r\n"
+  [test_peers.send(0, head + body), Step { action: :close }]
+}
+
+fn refusal(seconds: Int) -> List<Step> { reply(429, header: "retry-after: {seconds}\r\n") }
+
+type Answer = found(List<Position>) | failed(Reason)
+type Session { answers: List<Answer>, requests: List<Text>, seconds: List<Int>, requests_left: Int }
+
+// Makes the same query a number of times, of a server that gives these replies in turn.
+fn session(replies: [List<Step>], queries: Int = 1, budget: Size = 10, port: Int = 80) -> Session {
+  site = web.site("http://ephemeris:80") catch _ { panic("that's an address") }
+  var requests = List<Text>(), seconds = List<Int>()
+  outcome = with_peers(
+    24h,
+    [test_peers.Server { port }],
+    [],
+    (event, received) => {
+      request = test_peers.read_http_message(edit received) else return []
+      requests.push(request.lines()[0])
+      seconds.push(event.at_ms / 1000)
+      replies[requests.size - 1]
+    },
+    () => {
+      pacer = Pacer(site, RateLimit { max_requests: 5, window: 1m })
+      var server = Ephemeris(pacer, kitt_peak, budget), answers = List<Answer>()
+      start = moment("2027-01-08T02:00:00Z")
+      query = Query { target: "C/2027 A1&b", start, step_seconds: 900, count: 2 }
+      for _ in 0..queries {
+        answers.push(Answer.found(server.positions(query)) catch reason { Answer.failed(reason) })
+      }
+
+      (answers, server.requests_left)
+    },
+  )
+  (answers, requests_left) = outcome.result else panic("the queries end")
+  expect requests.size == replies.size
+  Session { answers, requests, seconds, requests_left }
+}
+
+fn both_rows() -> Answer { :found([position(359.5, -10.0), position(0.25, -10.5)]) }
+
+test "a query is sent as README.md says, and its reply is read" {
+  run = session([reply(200, two_rows)])
+  expect run.answers == [both_rows()] and run.requests_left == 9
+  expect run.requests[0]
+    == "GET /positions?target=C%2F2027%20A1%26b"
+      + "&latitude=31.96&longitude=-111.6&elevation=2096"
+      + "&start=2027-01-08T02%3A00%3A00Z&step=900&count=2 HTTP/1.1"
+}
+
+test "a refusal is retried when the server says, or else after a whole window" {
+  run = session([refusal(7), reply(429), reply(200, two_rows)])
+  expect run.answers == [both_rows()] and run.seconds == [0, 7, 68] and run.requests_left == 7
+}
+
+test "retries stop at the budget" {
+  run = session([refusal(1), reply(500)], queries: 2, budget: 2)
+  expect run.answers == [Answer.failed(:out_of_budget), Answer.failed(:out_of_budget)]
+}
+
+test "a server that keeps refusing, or asks for hours, is left alone" {
+  replies: List<List<Step>> = each([refusal(1), refusal(1), refusal(1)], [refusal(3601)])
+  expect session(replies, queries: 2).answers == List.filled(2, Answer.failed(:throttled))
+}
+
+test "a server that can't be reached is only tried three times in all" {
+  run = session([], queries: 2, port: 81)
+  expect run.answers == List.filled(2, Answer.failed(:unreachable)) and run.requests_left == 7
+}
+
+test "errors, hangs and broken replies cost one query, and not the next" {
+  cut_short = [
+    test_peers.send(0, "HTTP/1.1 200 OK\r\ncontent-length: 99\r\n\r\n\{"),
+    Step { action: :close },
+  ]
+  bad: List<Step> = each(reply(500), reply(408), [], [Step { action: :reset }], cut_short)
+  run = session([bad, bad, bad, reply(200, two_rows)], queries: 2)
+  expect run.answers == [Answer.failed(:no_answer), both_rows()]
+}
+
+test "a request that's turned down isn't repeated" {
+  (status, reason) =
+    each((404, Reason.unknown_target), (400, Reason.rejected), (302, Reason.rejected))
+  expect session([reply(status)]).answers == [Answer.failed(reason)]
+}
+
+test "a reply that isn't what was asked for isn't used" {
+  body: Text = each(
+    "<html>",
+    `{"positions": []}`,
+    two_rows.replace("02:15", "02:16"),
+    two_rows.replace("359.5", "361"),
+    two_rows.replace("-10.5", "-91"),
+    two_rows.replace("0.25", "null"),
+  )
+  expect session([reply(200, body)]).answers == [Answer.failed(:bad_reply)]
+}
