@@ -1,0 +1,102 @@
+// The night plan, as text.
+import time
+import unicode
+import ./equatorial { Declination, RightAscension, separation }
+import ./intervals { Interval }
+import ./limits { Limits, Sight }
+import ./night { Night }
+import ./schedule
+import ./tracks { Track }
+
+pub type RowMinutes = Int where 1 <= it
+
+pub data Target { name: Text, track: Track }
+
+// Returns the windows in the order that they open, and then what couldn't be scheduled. Each window
+// has a row to point the telescope by every `row_minutes`.
+pub fn night_plan(
+  night: Night,
+  targets: [Target],
+  limits: Limits,
+  row_minutes: RowMinutes,
+) -> Text {
+  var windows = List<(Interval, Size)>(), unscheduled = "", gaps = List<List<Text>>()
+  for index, target in targets {
+    own = schedule.windows(target.track, night, limits)
+    if own.is_empty() { unscheduled.add("  {target.name}\n") }
+    for window in own { windows.push((window, index)) }
+    for gap in target.track.gaps() {
+      gaps.push([period(night, gap.interval), target.name, gap.reason.message])
+    }
+  }
+
+  var plan = "Dark from {date_and_time(night.start)} to {date_and_time(night.end())} UTC\n"
+  for (window, index) in windows.sorted_by(((window, _)) => window.start) {
+    target = targets[index]
+    plan.add("\n{period(night, window)}  {target.name}  ({window.length()} min)\n")
+    plan.add(pointing_table(night, target.track, window, row_minutes))
+  }
+
+  if not unscheduled.is_empty() { plan.add("\nNo window found for:\n{unscheduled}") }
+  if not gaps.is_empty() {
+    plan.add("\nUnrefined spans, left out of the schedule:\n")
+    plan.add(indented_table(gaps, []))
+  }
+
+  plan
+}
+
+fn pointing_table(night: Night, track: Track, window: Interval, row_minutes: RowMinutes) -> Text {
+  var rows: List<List<Text>> = [["UTC", "RA", "Dec", "Arcsec/min", "Airmass", "Moon"]]
+  for minute in window.start..window.end {
+    if (minute - window.start) % row_minutes == 0 or minute == window.end - 1 {
+      rows.push(pointing_row(night, track, minute))
+    }
+  }
+
+  indented_table(rows, [:left, :left, :left, :right, :right, :right])
+}
+
+// The position is for the start of the minute. The airmass and the moon are its worst.
+fn pointing_row(night: Night, track: Track, minute: Int) -> List<Text> {
+  :checked(span) = track.minutes[minute] else panic("a scheduled minute was checked")
+  sight = Sight.of(span, track.tolerance, minute, night.minutes[minute])
+  position = span.position_at(60 * minute)
+  [
+    clock_time(night.time_of(minute)),
+    format_ra(position.ra),
+    format_dec(position.dec),
+    (separation(position, span.position_at(60 * minute + 60)) * 3600.0).to_fixed(1),
+    sight.worst_airmass().to_fixed(2),
+    sight.worst_moon_separation().to_fixed(1),
+  ]
+}
+
+fn indented_table(rows: [List<Text>], alignments: [unicode.Align]) -> Text {
+  unicode.format_table(rows, alignments).lines().map(line => "  {line}\n").join("")
+}
+
+fn clock_time(at: Moment) -> Text {
+  clock = time.time_of_day(at)
+  "{clock.hour.zero_pad(2)}:{clock.minute.zero_pad(2)}"
+}
+
+fn date_and_time(at: Moment) -> Text { "{time.date(at)} {clock_time(at)}" }
+
+fn period(night: Night, interval: Interval) -> Text {
+  "{clock_time(night.time_of(interval.start))}-{clock_time(night.time_of(interval.end))}"
+}
+
+// A tenth of a second of time is 1,500 milliarcseconds. Rounding up to 24 hours wraps to zero.
+fn format_ra(ra: RightAscension) -> Text {
+  tenths = (ra + 750) / 1500 % (24 * 36_000)
+  "{sexagesimal(tenths / 10)}.{tenths % 10}"
+}
+
+fn format_dec(dec: Declination) -> Text {
+  "{if dec < 0 { "-" } else { "+" }}{sexagesimal((dec.abs() + 500) / 1000)}"
+}
+
+fn sexagesimal(seconds: Int) -> Text {
+  [seconds / 3600, seconds / 60 % 60, seconds % 60].map(part => part.zero_pad(2)).join(":")
+}

@@ -1,0 +1,57 @@
+import vectors { vec3 }
+import extra/space { Quat }
+import ./helpers { equator_span, moment, position }
+import ./night { Sky }
+
+test "coordinates round to their last digit, and carry" {
+  expect format_ra(position(213.9154, 0.0).ra) == "14:15:39.7"
+  expect format_ra(position(14.99999, 0.0).ra) == "01:00:00.0"
+  expect format_ra(position(359.99999, 0.0).ra) == "00:00:00.0"
+  expect format_dec(position(0.0, -0.5).dec) == "-00:30:00"
+  expect format_dec(position(0.0, 89.99999).dec) == "+90:00:00"
+}
+
+// Eight minutes in which zero hours on the equator stays overhead, and the moon is in the east.
+fn still_night() -> Night {
+  overhead =
+    Quat.rotation_between(vec3(1.0, 0.0, 0.0), vec3(0.0, 0.0, 1.0)) else panic("they're units")
+  sky = Sky { j2000_to_horizon: overhead, moon: vec3(0.0, 1.0, 0.0) }
+  Night { start: moment("2027-01-07T23:58:00Z"), minutes: List.filled(8, sky) }
+}
+
+fn target(name: Str, start: Size, degrees: [F64; 5]) -> Target {
+  var track = Track.new(8, 0.001)
+  track.give_up(Interval { start: 0, end: 8 }, :out_of_budget)
+  expect track.accept(equator_span(start, 8, degrees))
+  Target { name, track }
+}
+
+test "a plan has the windows in order, and then what was left out" {
+  targets = [
+    target("Late", 4, [359.8, 359.9, 0.0, 0.1, 0.2]),
+    target("Low", 0, [180.0; 5]),
+    target("Early", 0, [45.0; 5]),
+  ]
+  limits = Limits { max_airmass: 2.0, min_moon_separation: 30.0 }
+  expect night_plan(still_night(), targets, limits, 5) == """
+    Dark from 2027-01-07 23:58 to 2027-01-08 00:06 UTC
+
+    23:58-00:06  Early  (8 min)
+      UTC    RA          Dec        Arcsec/min  Airmass  Moon
+      23:58  03:00:00.0  +00:00:00         0.0     1.42  44.9
+      00:03  03:00:00.0  +00:00:00         0.0     1.42  44.9
+      00:05  03:00:00.0  +00:00:00         0.0     1.42  44.9
+
+    00:02-00:06  Late  (4 min)
+      UTC    RA          Dec        Arcsec/min  Airmass  Moon
+      00:02  23:59:12.0  +00:00:00       360.0     1.00  90.0
+      00:05  00:00:24.0  +00:00:00       360.0     1.00  89.7
+
+    No window found for:
+      Low
+
+    Unrefined spans, left out of the schedule:
+      23:58-00:02  Late  the request budget ran out
+
+    """
+}
