@@ -1,0 +1,39 @@
+// The observer's setup file, which README.md describes.
+import json { Json }
+import ./frames { Site }
+import ./limits { Limits }
+import ./pacing { RateLimit, RequestCount }
+import ./refinement { SpanMinutes }
+
+pub type WindowSeconds = Int where 1 <= it <= 365 * 86_400
+pub type Tolerance = F64 where 0.0 < it <= F64.max_value(), "must be more than 0"
+pub type TargetName = Text where is_name(it), "must not be blank, or have control characters"
+
+pub type TargetNames = List<TargetName>
+  where not it.is_empty() and Set.of(it).size == it.size,
+    "must have one or more names, with no repeats"
+
+fn is_name(text: Str) -> Bool {
+  not text.is_blank() and not text.char_list().any(c => c.is_unsafe_to_print())
+}
+
+// The server allows `max_requests` in any `window_seconds`, and one run may make `budget` in all.
+pub data Server is Json { max_requests: RequestCount, window_seconds: WindowSeconds, budget: Size }
+
+pub fn Server.rate_limit(self) -> RateLimit {
+  RateLimit { max_requests: @max_requests, window: 1s * @window_seconds }
+}
+
+pub data Setup is Json {
+  site: Site,
+  limits: Limits,
+  targets: TargetNames,
+  server: Server,
+  step_minutes: SpanMinutes = 60,
+  tolerance_arcsec: Tolerance = 10.0,
+}
+
+// A misspelled name is an error, since it could otherwise drop a limit without a word.
+pub fn Setup.parse(source: [u8]) -> Setup {
+  json.decode_strict<Setup>(source, accepts_non_finite: false)
+}

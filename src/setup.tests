@@ -1,0 +1,36 @@
+const smallest = `
+  {
+    "site": {"latitude": 31.96, "longitude": -111.6},
+    "limits": {"max_airmass": 2, "min_moon_separation": 30},
+    "targets": ["433 Eros"],
+    "server": {"max_requests": 5, "window_seconds": 60, "budget": 20}
+  }
+  `
+
+test "what's left out has README.md's defaults" {
+  setup = Setup.parse(smallest)
+  expect setup.step_minutes == 60 and setup.tolerance_arcsec == 10.0 and setup.site.elevation == 0.0
+  expect setup.limits.max_sun_altitude == -18.0 and setup.limits.horizon.is_empty()
+  expect setup.server.rate_limit() == RateLimit { max_requests: 5, window: 1m }
+}
+
+test "a mistake is refused, with where it is" {
+  (good, bad, place) = each(
+    ("31.96", "91", "site.latitude"),
+    ("-111.6", "248.4", "site.longitude"),
+    (`airmass": 2`, `airmass": 0.9`, "limits.max_airmass"),
+    (`airmass": 2`, `airmass": "NaN"`, "limits.max_airmass"),
+    ("30}", `30, "horizons": []}`, "horizons"),
+    (`"433 Eros"`, "", "targets"),
+    (`"433 Eros"`, `"a", "a"`, "targets"),
+    ("433 Eros", " ", "targets[0]"),
+    ("433 Eros", `a\nb`, "targets[0]"),
+    (": 5", ": 0", "server.max_requests"),
+    (": 60", ": 0", "server.window_seconds"),
+    (": 20", ": -1", "server.budget"),
+    ("20}", `20}, "step_minutes": 0`, "step_minutes"),
+    ("20}", `20}, "tolerance_arcsec": 0`, "tolerance_arcsec"),
+  )
+  message = "{Setup.parse(smallest.replace(good, bad)).targets}" catch e { "{e}" }
+  expect message.contains(place)
+}
