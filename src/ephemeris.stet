@@ -1,5 +1,6 @@
 // The ephemeris server's protocol, which README.md describes, and the run's budget of requests.
 import json { Json }
+import system
 import time { Timestamp }
 import web
 import ./equatorial { Position }
@@ -42,7 +43,7 @@ pub fn Ephemeris.positions(edit self, query: Query) -> List<Position> fails Reas
       return read_positions(response.body, query)
     }
 
-    Log.line("{query.target}: {outcome.describe()}")
+    Log.line("{query.target}: {system.unquoted_line(outcome.describe())}")
     trouble = reason_for(outcome)
     if trouble is :unknown_target | :rejected | :bad_reply { fail trouble }
     @back_off(outcome)

@@ -1,0 +1,167 @@
+// These tests run the real main against a fake ephemeris server, on a simulated network and clock.
+import json
+import time
+import server/scenarios {
+  CommandResult, FakeResponse, PeerRequest, Peers, peer_address, run_command, set_peer, write_file,
+}
+import ./equatorial { mas_per_degree }
+import ./helpers { Flyby, busiest_window, moment }
+
+with scenarios
+
+// ## The fake server
+
+const flybys = Map.of_pairs([
+  ("Slow", Flyby { ra: 0.0, dec: 30.0, minute: 180.0, minutes_to_45: 50_000.0 }),
+  ("Fast", Flyby { ra: 120.0, dec: 10.0, minute: 400.0, minutes_to_45: 900.0 }),
+  ("Southern", Flyby { ra: 100.0, dec: -70.0, minute: 0.0, minutes_to_45: 1e6 }),
+])
+
+shared type FakeServer { arrivals_ms: List<Int> = [] }
+
+FakeServer is Peers {
+  fn respond(edit self, request: PeerRequest) -> FakeResponse {
+    @arrivals_ms.push(request.at.ms())
+    expect busiest_window(@arrivals_ms, 1m) <= 3
+
+    flyby = flybys.get(request.query["target"]) else return FakeResponse { status: 404 }
+    step = request.query["step"].to_int() else panic("the step is a number")
+    count = request.query["count"].to_int() else panic("the count is a number")
+    rows = List.filled_by(count, i => row(flyby, moment(request.query["start"]) + 1s * step * i))
+    FakeResponse { body: json.object().raw_list("positions", rows).finish() }
+  }
+}
+
+fn row(flyby: Flyby, at: Moment) -> Text {
+  position = flyby.position_at((at - moment("2027-01-08T00:00:00Z")).seconds())
+  json.object()
+    .put("time", time.format(at))
+    .put("ra", F64(position.ra) / F64(mas_per_degree))
+    .put("dec", F64(position.dec) / F64(mas_per_degree))
+    .finish()
+}
+
+with Peers = FakeServer {}
+
+// ## Running the planner
+
+fn setup_file(targets: [Str], budget: Int) -> Text {
+  json.object()
+    .raw("site", `{"latitude": 31.96, "longitude": -111.6}`)
+    .raw("limits", `{"max_airmass": 2, "min_moon_separation": 30}`)
+    .raw_list("targets", targets.map(name => json.quote(name)))
+    .raw("server", "\{\"max_requests\": 3, \"window_seconds\": 60, \"budget\": {budget}\}")
+    .finish()
+}
+
+fn with_setup(targets: [Str], budget: Int, story: fn()) {
+  variables: [Str] = ["EPHEMERIS_URL={peer_address("ephemeris")}"]
+  scenarios.run(main, autostart: false, settings: variables, () => {
+    write_file("setup.json", setup_file(targets, budget))
+    story()
+  })
+}
+
+fn plan() -> CommandResult { run_command("setup.json 2027-01-07 --every 120") }
+
+// ## Tests
+
+test "it prints a plan" {
+  with_setup(["Fast", "Slow", "Southern"], 50, () => {
+    run = plan()
+    expect run.exit_code == 0
+    expect run.stdout == """
+      Dark from 2027-01-08 02:05 to 2027-01-08 13:01 UTC
+
+      02:05-05:03  Slow  (178 min)
+        UTC    RA          Dec        Arcsec/min  Airmass  Moon
+        02:05  23:59:42.5  +30:00:00         4.1     1.09  85.9
+        04:05  00:00:20.6  +30:00:00         4.1     1.50  84.9
+        05:02  00:00:38.7  +30:00:00         4.1     1.99  84.4
+
+      03:27-13:01  Fast  (574 min)
+        UTC    RA          Dec        Arcsec/min  Airmass   Moon
+        03:27  07:10:51.7  +09:46:32       219.2     2.00  164.4
+        05:27  07:41:10.0  +09:58:01       227.7     1.34  165.2
+        07:27  08:12:08.5  +09:59:10       228.5     1.12  163.5
+        09:27  08:42:40.9  +09:49:50       221.5     1.09  159.9
+        11:27  09:11:46.2  +09:31:22       208.0     1.23  155.5
+        13:00  09:32:49.6  +09:12:19       194.3     1.55  152.0
+
+      No window found for:
+        Southern
+
+      Requests: 14 of 50
+
+      """
+  })
+}
+
+test "when the budget runs out, the unrefined spans are reported and not scheduled" {
+  with_setup(["Fast", "Vulcan"], 4, () => {
+    run = plan()
+    expect run.exit_code == 1 and Peers.arrivals_ms.size == 4
+    expect run.stdout == """
+      Dark from 2027-01-08 02:05 to 2027-01-08 13:01 UTC
+
+      04:05-06:05  Fast  (120 min)
+        UTC    RA          Dec        Arcsec/min  Airmass   Moon
+        04:05  07:20:19.3  +09:51:12       222.7     1.70  164.9
+        06:04  07:50:41.8  +09:59:31       228.8     1.24  165.0
+
+      No window found for:
+        Vulcan
+
+      Unrefined spans, left out of the schedule:
+        02:05-04:05  Fast    the request budget ran out
+        06:05-13:01  Fast    the request budget ran out
+        02:05-13:01  Vulcan  the server doesn't know this target
+
+      Requests: 4 of 4
+
+      """
+  })
+}
+
+test "with the server down, nothing is scheduled" {
+  with_setup(["Fast", "Slow"], 50, () => {
+    set_peer("ephemeris", :down)
+    run = plan()
+    expect run.exit_code == 1 and not run.stdout.contains("Airmass")
+    expect run.stdout.count("the server couldn't be reached") == 2
+  })
+}
+
+test "a flaky server gets no more than its limit and the budget" {
+  with_setup(["Fast", "Slow"], 8, () => {
+    set_peer("ephemeris", :flaky(40))
+    expect simulate(only: [], () => plan()).exit_code == 1
+    expect Peers.arrivals_ms.size <= 8
+  })
+}
+
+test "a mistake by the user costs no request" {
+  with_setup(["Slow"], 50, () => {
+    write_file("empty.json", "\{\}")
+    (command, complaint) = each(
+      ("missing.json 2027-01-07", "no such file"),
+      ("empty.json 2027-01-07", "site"),
+      ("setup.json 2027-02-30", "DATE"),
+      ("setup.json 2100-01-01", "1900 to 2099"),
+      ("setup.json 2027-01-07 --every 0", "--every"),
+      ("EPHEMERIS_URL= setup.json 2027-01-07", "EPHEMERIS_URL"),
+    )
+    run = run_command(command)
+    expect run.exit_code == 2 and run.stdout == "" and run.stderr.contains(complaint)
+    expect Peers.arrivals_ms.is_empty()
+  })
+}
+
+test "a night that never gets dark costs no request" {
+  with_setup(["Slow"], 50, () => {
+    write_file("north.json", setup_file(["Slow"], 50).replace("31.96", "60"))
+    expect run_command("north.json 2027-06-21")
+      == CommandResult { stdout: "It doesn't get dark on 2027-06-21.\n" }
+    expect Peers.arrivals_ms.is_empty()
+  })
+}
