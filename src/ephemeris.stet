@@ -37,8 +37,12 @@ pub fn Ephemeris.positions(edit self, query: Query) -> List<Position> fails Reas
   var trouble = Reason.no_answer
   for _ in 0..max_tries {
     if @requests_left == 0 { fail Reason.out_of_budget }
+    outcome = @ask(query) catch e {
+      Log.line("can't save the history of requests: {e}")
+      fail @stop(:unrecorded)
+    }
+
     @requests_left -= 1
-    outcome = @ask(query)
     if outcome is :response(response) and response.status == 200 {
       return read_positions(response.body, query)
     }
@@ -49,8 +53,13 @@ pub fn Ephemeris.positions(edit self, query: Query) -> List<Position> fails Reas
     @back_off(outcome)
   }
 
-  if trouble is :unreachable | :throttled { @stopped_by = trouble }
+  if trouble is :unreachable | :throttled { fail @stop(trouble) }
   fail trouble
+}
+
+fn Ephemeris.stop(edit self, reason: Reason) -> Reason {
+  @stopped_by = reason
+  reason
 }
 
 fn Ephemeris.ask(edit self, query: Query) -> web.SendResult {
@@ -84,10 +93,7 @@ table reason_for_status(status: u16) -> Reason {
 // Waits as long as the server asks. A 429 that doesn't say is given a whole window to clear.
 fn Ephemeris.back_off(edit self, outcome: web.SendResult) fails Reason {
   asked = if outcome is :response(response) { response.retry_after(Clock.now()) } else { none }
-  if asked is some(duration) and duration > max_pause {
-    @stopped_by = Reason.throttled
-    fail Reason.throttled
-  }
+  if asked is some(duration) and duration > max_pause { fail @stop(:throttled) }
 
   @pacer.pause(
     asked else if outcome.status() == 429 { @pacer.window_length() } else { retry_delay }

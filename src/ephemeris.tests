@@ -1,10 +1,11 @@
 import client
 import fake_net
+import system { FakeDisk }
 import test_peers { Step, with_peers }
 import ./helpers { kitt_peak, moment, position }
 import ./pacing { RateLimit }
 
-with fake_net, Http = client.new_pool(quiet: true)
+with fake_net, Http = client.new_pool(quiet: true), Fs, Disk, FileInfo, FileControl = FakeDisk.new()
 
 const two_rows = `
   {"positions": [
@@ -38,7 +39,10 @@ fn session(replies: [List<Step>], queries: Int = 1, budget: Size = 10, port: Int
       replies[requests.size - 1]
     },
     () => {
-      pacer = Pacer(site, RateLimit { max_requests: 5, window: 1m })
+      pacer = Pacer.open(site, RateLimit { max_requests: 5, window: 1m }, "state") catch e {
+        panic("{e}")
+      }
+
       var server = Ephemeris(pacer, kitt_peak, budget), answers = List<Answer>()
       start = moment("2027-01-08T02:00:00Z")
       query = Query { target: "C/2027 A1&b", start, step_seconds: 900, count: 2 }

@@ -9,6 +9,7 @@ import io
 import settings
 import web
 import ./ephemeris { Ephemeris, Query }
+import ./history
 import ./night { Evening, Night }
 import ./pacing { Pacer }
 import ./refinement
@@ -57,7 +58,8 @@ fn run(options: Options) -> u8 {
   }
 
   budget = setup.server.budget
-  var server = Ephemeris(Pacer(web.site(url), setup.server.rate_limit()), setup.site, budget)
+  pacer = Pacer.open(web.site(url), setup.server.rate_limit(), history.state_folder())
+  var server = Ephemeris(pacer, setup.site, budget)
   tracks = fetch_tracks(edit server, setup, night)
 
   targets = List.filled_by(tracks.size, i => Target { name: setup.targets[i], track: tracks[i] })

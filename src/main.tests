@@ -1,8 +1,10 @@
 // These tests run the real main against a fake ephemeris server, on a simulated network and clock.
 import json
+import tasks
 import time
 import server/scenarios {
-  CommandResult, FakeResponse, PeerRequest, Peers, peer_address, run_command, set_peer, write_file,
+  CommandResult, FakeResponse, PeerRequest, Peers, main_host, peer_address, read_file, run_command,
+  set_peer, start_command, wait, write_file,
 }
 import ./equatorial { mas_per_degree }
 import ./helpers { Flyby, busiest_window, moment }
@@ -55,7 +57,7 @@ fn setup_file(targets: [Str], budget: Int) -> Text {
 }
 
 fn with_setup(targets: [Str], budget: Int, story: fn()) {
-  variables: [Str] = ["EPHEMERIS_URL={peer_address("ephemeris")}"]
+  variables: [Str] = ["EPHEMERIS_URL={peer_address("ephemeris")}", "XDG_STATE_HOME=/state"]
   scenarios.run(main, autostart: false, settings: variables, () => {
     write_file("setup.json", setup_file(targets, budget))
     story()
@@ -162,6 +164,72 @@ test "a night that never gets dark costs no request" {
     write_file("north.json", setup_file(["Slow"], 50).replace("31.96", "60"))
     expect run_command("north.json 2027-06-21")
       == CommandResult { stdout: "It doesn't get dark on 2027-06-21.\n" }
+    expect Peers.arrivals_ms.is_empty()
+  })
+}
+
+// ## More than one run. The fake server checks its limit at every request.
+
+fn history_file() -> Text {
+  server = peer_address("ephemeris").trim_prefix("http://").replace(":", "_")
+  "/state/asteroid-planner/{server}.json"
+}
+
+test "a second run waits for the first one's window, and no longer" {
+  with_setup(["Slow", "Southern"], 50, () => {
+    expect plan().exit_code == 0 and plan().exit_code == 0
+    expect Peers.arrivals_ms.map(ms => (ms - Peers.arrivals_ms[0]) / 1000) == [0, 0, 0, 61]
+  })
+}
+
+test "runs at the same time share the limit" {
+  with_setup(["Slow", "Southern"], 50, () => {
+    runs = simulate(only: [], () => tasks.map_index(3, _ => plan()))
+    expect runs.all(run => run.exit_code == 0) and Peers.arrivals_ms.size == 6
+  })
+}
+
+test "a run that's killed, or whose disk or server fails, is still counted by the next" {
+  with_setup(["Slow", "Southern"], 50, () => {
+    _ = simulate(() => plan())
+    expect plan().exit_code == 0 and plan().exit_code == 0
+  })
+}
+
+test "a request that arrives after its run was killed is counted from then" {
+  with_setup(["Slow", "Southern"], 50, () => {
+    set_peer("ephemeris", :slow(25s))
+    killed = start_command("setup.json 2027-01-07")
+    wait(1s)
+    killed.signal(:kill)
+
+    set_peer("ephemeris", :ok)
+    expect plan().exit_code == 0 and plan().exit_code == 0 and Peers.arrivals_ms.size == 5
+  })
+}
+
+test "a history from the far future only delays a run by two minutes" {
+  with_setup(["Slow"], 50, () => {
+    write_file(history_file(), json.object().put("arrivals", ["2090-01-01T00:00:00Z"; 9]).finish())
+    began = Clock.now()
+    expect plan().exit_code == 0 and 1m < Clock.now() - began < 125s
+    expect read_file(history_file()) is some(saved) and not saved.contains("2090")
+  })
+}
+
+test "nothing is sent if the history is damaged" {
+  with_setup(["Slow"], 50, () => {
+    write_file(history_file(), "nonsense")
+    run = plan()
+    expect run.exit_code == 2 and run.stderr.contains("is damaged") and Peers.arrivals_ms.is_empty()
+  })
+}
+
+test "nothing is sent if the history can't be saved" {
+  with_setup(["Slow"], 50, () => {
+    main_host().edit_disk(disk => disk.free_bytes = 0)
+    run = plan()
+    expect run.exit_code == 1 and run.stdout.contains("the history of requests couldn't be saved")
     expect Peers.arrivals_ms.is_empty()
   })
 }

@@ -6,6 +6,7 @@
 import rate_limit { Window, WindowLimit }
 import tasks
 import web
+import ./history { History }
 
 pub type RequestCount = Int where 1 <= it <= 0x7fff_ffff
 
@@ -16,20 +17,40 @@ const timeout: Duration = 20s
 // How much later a request may still arrive, after its reply was given up on.
 const max_lateness: Duration = 30s
 
+// How long after it's reserved a request may arrive. That includes a slow save of the reservation.
+const max_journey: Duration = 10s + timeout + max_lateness
+
 pub type Pacer {
   site: web.Site,
+  history: History,
   limit: WindowLimit,
   window: Window = Window.new(),
   paused_until: MonotonicTime = MonotonicTime.distant_past(),
 }
 
-pub fn Pacer.new(site: web.Site, limit: RateLimit) -> Pacer {
+// Waits for any other run that's using the server, and carries on the count from the history in
+// `folder`.
+pub fn Pacer.open(site: web.Site, limit: RateLimit, folder: Path) -> Pacer {
+  server = site.destination() else panic("the server's address is a URL")
+  var history = History.open(folder, "{server.host.lower_ascii().replace(":", "_")}_{server.port}")
+
+  // A run that was killed may have a request on its way still.
+  if history.arrivals.last() is some(latest) { wait(min(latest - Clock.now(), max_journey)) }
+  now = Clock.now()
+  monotonic_now = Clock.monotonic()
+  history.limit_to(now)
+  ages = history.arrivals.last_items(limit.max_requests).map(arrival => now - arrival)
+
   // This allows for a server whose clock ticks coarsely, or runs a little slow.
   margin = min(limit.window / 10, 1s)
-  Pacer {
+  var pacer = Pacer {
     site,
+    history,
     limit: WindowLimit { n: limit.max_requests, per: limit.window + margin, exact: 4096 },
   }
+
+  for age in ages { pacer.count(monotonic_now - age) }
+  pacer
 }
 
 pub fn Pacer.window_length(self) -> Duration { @limit.per }
@@ -39,14 +60,18 @@ pub fn Pacer.pause(edit self, duration: Duration) {
   @paused_until = max(@paused_until, Clock.monotonic() + duration)
 }
 
-// Waits for a turn, and then sends one GET.
+// Waits for a turn, and then sends one GET. If it can't save that it's about to, it fails and
+// sends nothing.
 pub fn Pacer.get(edit self, path: Url) -> web.SendResult {
   claim web.Http.send.calls.size <= 1
   claim before web.Client.send(_, _, _) { last Pacer.has_room returned true }
+  claim before web.Client.send(_, _, _) { History.reserve returned _ }
+  claim if fails { web.Http.send never called }
   claim after web.Client.send(_, _, _) returned _ { Pacer.count called }
 
   wait(@paused_until - Clock.monotonic())
   while not @has_room() { wait(@window.time_until_refill(@limit, Clock.monotonic())) }
+  @history.reserve(Clock.now() + max_journey)
 
   // If a pooled connection were lost, the client would send the request again, uncounted.
   request = web.Request { headers: [("connection", "close")], timeout }
@@ -54,6 +79,11 @@ pub fn Pacer.get(edit self, path: Url) -> web.SendResult {
   if may_arrive_later(outcome) { wait(max_lateness) }
 
   @count(Clock.monotonic())
+  @history.record(Clock.now(), @limit.per) catch e {
+    // The reservation stands, and only makes a later run wait longer.
+    Log.line("can't update the history of requests: {e}")
+  }
+
   outcome
 }
 

@@ -1,9 +1,10 @@
 import client
 import fake_net
+import system { FakeDisk }
 import test_peers { Step, response_steps, with_peers }
 import ./helpers { busiest_window }
 
-with fake_net, Http = client.new_pool(quiet: true)
+with fake_net, Http = client.new_pool(quiet: true), Fs, Disk, FileInfo, FileControl = FakeDisk.new()
 
 const three_a_minute = RateLimit { max_requests: 3, window: 1m }
 
@@ -39,10 +40,10 @@ fn arrivals(fates: [Fate], before_each: concurrent fn(edit Pacer) = no_pause) ->
       steps
     },
     () => {
-      var pacer = Pacer(site, three_a_minute)
+      var pacer = Pacer.open(site, three_a_minute, "state") catch e { panic("{e}") }
       for _ in fates {
         before_each(edit pacer)
-        _ = pacer.get("/")
+        _ = pacer.get("/") catch e { panic("{e}") }
       }
     },
   )

@@ -1,0 +1,57 @@
+// When a server got this user's recent requests. It's kept on disk because the server's window
+// doesn't start again when the planner does.
+import io
+import json { Json }
+import settings
+
+data Saved { arrivals: List<Moment> }
+Saved is Json { is_saved = true }
+
+pub data Damaged { file: Text }
+
+pub Damaged is Shown {
+  fn text(self) -> LogLine {
+    "{@file} is damaged. Wait for the server's window to pass, and then delete it"
+  }
+}
+
+// Only one run at a time has a server's History. `arrivals` is oldest first.
+pub type History { file: Path, lock: io.Lock, pub readonly arrivals: List<Moment> }
+
+pub fn state_folder() -> Path {
+  settings.path("XDG_STATE_HOME/asteroid-planner")
+    else settings.path("LOCALAPPDATA/asteroid-planner")
+    else settings.path("HOME/.local/state/asteroid-planner")
+    else fail settings.invalid("HOME", "it isn't set")
+}
+
+// Waits for any other run that's using this server.
+pub fn History.open(folder: Path, server: Str) -> History {
+  io.make_folders(folder)
+  lock = io.lock("{folder}/{server}.lock")
+  file: Path = "{folder}/{server}.json"
+  contents = io.read(file) catch io.Error { reason: :missing, .. } {
+    return History { file, lock, arrivals: [] }
+  }
+
+  saved = json.decode_saved<Saved>(contents) catch _ { fail Damaged { file: "{file}" } }
+  History { file, lock, arrivals: saved.arrivals.sorted() }
+}
+
+// Saves a request that's about to be sent, as though it will arrive at `latest`. That stands if the
+// run is killed before it can `record` the request.
+pub fn History.reserve(self, latest: Moment) { @save(@arrivals + [latest]) }
+
+// Saves a request that has arrived by `now`, and forgets those that are a `window` older.
+pub fn History.record(edit self, now: Moment, window: Duration) {
+  @arrivals.retain(arrival => now - arrival < window)
+  @arrivals.push(now)
+  @save(@arrivals)
+}
+
+// Brings back to `now` any arrival that's later, as it is after the clock has been set back.
+pub fn History.limit_to(edit self, now: Moment) {
+  for edit arrival in @arrivals { arrival = min(arrival, now) }
+}
+
+fn History.save(self, arrivals: [Moment]) { io.save(@file, json.encode(Saved { arrivals })) }
