@@ -1,0 +1,109 @@
+#!/usr/bin/env python3
+# Runs the built planner against the demo server, over a real socket and by the real clock.
+import json
+import math
+import os
+import pathlib
+import re
+import subprocess
+import sys
+import threading
+from datetime import datetime, timedelta
+
+DEMO = pathlib.Path(__file__).resolve().parent.parent / "demo"
+sys.dont_write_bytecode = True
+sys.path.insert(0, str(DEMO))
+import server as demo
+
+
+def serve(port, **options):
+    server = demo.Server(port, **options)
+    threading.Thread(target=server.serve_forever, daemon=True).start()
+    return server
+
+
+def start(server, *arguments):
+    settings = {
+        "EPHEMERIS_URL": f"http://127.0.0.1:{server.server_port}",
+        "XDG_STATE_HOME": os.path.abspath("state"),
+    }
+    command = [os.environ["PROGRAM"], *arguments]
+    return subprocess.Popen(command, env={**os.environ, **settings}, stdout=subprocess.PIPE, text=True)
+
+
+def finish(run, exit_code):
+    plan = run.communicate(timeout=100)[0]
+    assert run.returncode == exit_code, (run.returncode, plan)
+    return plan
+
+
+def sin(degrees):
+    return math.sin(math.radians(degrees))
+
+
+def cos(degrees):
+    return math.cos(math.radians(degrees))
+
+
+# The textbook formulas, which share nothing with the planner's rotations.
+def altitude_and_azimuth(site, ra, dec, at):
+    days = (at - datetime.fromisoformat("2000-01-01T12:00:00+00:00")).total_seconds() / 86400
+    years = days / 365.25
+    ra, dec = (
+        ra + years * (46.12 + 20.04 * sin(ra) * sin(dec) / cos(dec)) / 3600,
+        dec + years * 20.04 * cos(ra) / 3600,
+    )
+    hour = 15 * (18.697374558 + 24.06570982441908 * days) + site["longitude"] - ra
+    latitude = site["latitude"]
+    up = sin(latitude) * sin(dec) + cos(latitude) * cos(dec) * cos(hour)
+    north = cos(latitude) * sin(dec) - sin(latitude) * cos(dec) * cos(hour)
+    return math.degrees(math.asin(up)), math.degrees(math.atan2(-cos(dec) * sin(hour), north)) % 360
+
+
+def sexagesimal(text):
+    whole, minutes, seconds = (abs(float(part)) for part in text.split(":"))
+    return (whole + minutes / 60 + seconds / 3600) * (-1 if text.startswith("-") else 1)
+
+
+def check_every_minute(plan, site):
+    checked = 0
+    for line in plan.splitlines():
+        if heading := re.fullmatch(r"\S+-\S+  (.+)  \(\d+ min\)", line):
+            asteroid = demo.ASTEROIDS[heading[1]]
+        elif row := re.match(r"  (\d\d:\d\d)  (\S+)  (\S+)", line):
+            at = datetime.fromisoformat(f"2027-01-08T{row[1]}:00+00:00")
+            ra, dec = demo.position(asteroid, at)
+            ra_error = ((sexagesimal(row[2]) * 15 - ra + 180) % 360 - 180) * cos(dec)
+            assert math.hypot(ra_error, sexagesimal(row[3]) - dec) < 10 / 3600, line
+            for moment in (at, at + timedelta(minutes=1)):
+                altitude, azimuth = altitude_and_azimuth(site, *demo.position(asteroid, moment), moment)
+                assert altitude >= (40 if 270 <= azimuth <= 300 else 30), line
+            checked += 1
+    assert checked > 300, checked
+
+
+def three_demo_runs_at_once(port):
+    server = serve(port)
+    runs = [start(server, DEMO / "setup.json", "2027-01-07", "--every", "1") for _ in range(3)]
+    plans = [finish(run, 1) for run in runs]
+    assert plans[0] == plans[1] == plans[2] and "the request budget ran out" in plans[0]
+    assert len(server.arrivals) == 3 * 8 and server.refusals == 0
+    check_every_minute(plans[0], json.loads((DEMO / "setup.json").read_text())["site"])
+
+
+def many_targets_in_the_longest_night_at_the_finest_step(port):
+    asteroids = {f"A{i}": (i * 3.6, -60, 0.001) for i in range(100)}
+    server = serve(port, asteroids=asteroids, max_requests=1000)
+    setup = {
+        "site": {"latitude": -90, "longitude": 0},
+        "limits": {"max_airmass": 3, "min_moon_separation": 0},
+        "targets": list(asteroids),
+        "server": {"max_requests": 1000, "window_seconds": 2, "budget": 100},
+        "step_minutes": 1,
+    }
+    pathlib.Path("large.json").write_text(json.dumps(setup))
+    assert finish(start(server, "large.json", "2027-06-21"), 0).count("(1440 min)") == 100
+
+
+three_demo_runs_at_once(int(os.environ["PORT"]))
+many_targets_in_the_longest_night_at_the_finest_step(int(os.environ["PORT"]) + 1)
