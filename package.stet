@@ -5,5 +5,4 @@ limits src/main.stet
   may run nothing
   may connect to $EPHEMERIS_URL
   may read $1
-  only src/pacing may use web.Client.send
   may edit $HOME/.local/state/asteroid-planner, $LOCALAPPDATA/asteroid-planner, $XDG_STATE_HOME/asteroid-planner

@@ -19,6 +19,10 @@ import ./setup { Setup }
 import ./spans
 import ./tracks { Track }
 
+// No request can go around the budget, or the pacing.
+claim never uses web.Http.send except [Ephemeris.positions]
+claim never uses web.Http.send except [Pacer.get]
+
 // Plans the night that begins on DATE, with positions from the server at EPHEMERIS_URL.
 data Options {
   setup: cli.File,               // a JSON file with the site, the limits and the targets
