@@ -1,4 +1,3 @@
-import arrays
 import time
 import ./equatorial { Position, unit_vector }
 import ./frames { Site }
@@ -19,7 +18,8 @@ pub fn date(text: Str) -> time.Date { time.Date.parse(text) else panic("that's a
 
 // Returns a span along the equator, with these five right ascensions.
 pub fn equator_span(start: Size, end: Size, degrees: [F64; 5]) -> Span {
-  Span { interval: Interval { start, end }, samples: arrays.map(degrees, ra => position(ra, 0.0)) }
+  [a, b, c, d, e] = degrees.map(ra => position(ra, 0.0)) else panic("there are five")
+  Span { interval: Interval { start, end }, samples: [a, b, c, d, e] }
 }
 
 // An asteroid that passes in a straight line. It's closest at `minute`, when it's at `ra` and `dec`
