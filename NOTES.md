@@ -19,3 +19,28 @@
 4. A run never makes more requests than my budget, retries included.
 5. The server never receives more requests than its limit allows in any window, even if I run the
    planner again at once, or twice at the same time.
+
+## Other rules
+- The night is the longest unbroken darkness from noon to noon, by the site's mean solar time. If
+  there's none, the planner says so, makes no request and exits with 0.
+- Dates are limited to 1900 through 2099, where the moon's position has been checked.
+- A minute is only scheduled if all of it keeps to the limits, with margins for the tolerance and
+  for errors in the sky model (0.1 degrees for the moon). So a window may be a minute or two short at
+  each end, and more where a target only just keeps to a limit.
+- The moon's separation applies even when the moon is new or has set. 0 turns that limit off.
+- The midpoint check is made on a span and on both of its halves. A span that fails at one minute
+  long is reported as unrefined.
+- Every target gets its coarse request, in the setup's order, before any span is fetched again. Then
+  the spans with the most minutes that look observable go first.
+- A request that gets a 408, a 429, a 5xx or no answer within 20 s is tried three times in all. Any
+  other failure isn't retried. Either way its span is reported as unrefined, and the run goes on.
+- Retry-After is obeyed, and a 429 without it is followed by a wait of one window.
+- All fetching stops, and the plan so far is printed, if a third try gets a 429 or can't connect, if
+  the server asks for a wait of over an hour, or if the history of requests can't be saved.
+- A request with a 5xx or no answer may still be on its way, so 30 s pass before it's counted and
+  the run goes on. One that arrives later than that could break the server's limit.
+- The limit is kept for one user of one machine, and for each host name and port as it's spelled.
+  Runs that use the same server take turns. Requests by others aren't known, and a clock that's set
+  forward between runs makes the last run's requests look older than they are.
+- A damaged history stops the run before any request.
+- A setup with an unknown field, no targets or a repeated target is refused.

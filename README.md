@@ -1,3 +1,86 @@
 # Asteroid Night Planner
 
-Plans a night of observing fast near-Earth asteroids. SPEC.md describes it.
+Plans a night of observing fast near-Earth asteroids. It fetches each target's positions at coarse
+steps from an ephemeris server, and fetches a span again wherever a midpoint is too far off the
+interpolation. It then prints the windows in which each target is low enough in airmass and far
+enough from the moon, with positions to point at.
+
+## Running it
+This builds it, and plans a night against a stand-in server with made-up asteroids:
+
+    stet build
+    python3 demo/server.py 8765 &
+    EPHEMERIS_URL=http://127.0.0.1:8765 tmp/main demo/setup.json 2027-01-07 --every 120
+
+The date is that of the evening at your site. `--every` is the minutes between rows, and is 30 by
+default. The demo's budget is too small on purpose, so its plan includes:
+
+    04:05-09:05  Demo Fast  (300 min)
+      UTC    RA          Dec        Arcsec/min  Airmass   Moon
+      04:05  08:33:13.2  +34:57:19       150.0     1.92  162.5
+      06:05  08:57:31.8  +34:38:18       150.0     1.30  159.0
+      08:05  09:21:34.1  +34:01:23       150.0     1.06  155.5
+      09:04  09:33:14.4  +33:36:51       150.0     1.02  153.8
+
+    No window found for:
+      Demo South
+
+    Unrefined spans, left out of the schedule:
+      02:05-04:05  Demo Fast  the request budget ran out
+      09:05-13:01  Demo Fast  the request budget ran out
+
+Positions are J2000, at the start of the minute. Airmass and Moon (in degrees) are the worst in that
+minute. It exits with 0 for a complete plan, 1 for a plan with unrefined spans, and 2 for no plan.
+
+## The setup file
+demo/setup.json is an example. Angles are in degrees, and a field with no default is required.
+
+| Field | Meaning | Default |
+|-|-|-|
+| `site.latitude`, `site.longitude` | North and east are positive | |
+| `site.elevation` | Meters | 0 |
+| `limits.max_airmass` | As the secant of the zenith angle | |
+| `limits.min_moon_separation` | From the moon's center | |
+| `limits.max_sun_altitude` | How low the sun is when it counts as dark | -18 |
+| `limits.horizon` | Obstacles, each hiding the sky below `altitude`, from `from_azimuth` clockwise to `to_azimuth`. North is 0 and east is 90 | none |
+| `targets` | Names that the server knows | |
+| `server.max_requests`, `server.window_seconds` | The server's limit: so many requests in any window | |
+| `server.budget` | The most requests for one run, retries included | |
+| `step_minutes` | The length of a coarse span | 60 |
+| `tolerance_arcsec` | How far off the interpolation a midpoint may be | 10 |
+
+The times of recent requests are kept in ~/.local/state/asteroid-planner (or under XDG_STATE_HOME
+or LOCALAPPDATA), so that the server's limit holds from one run to the next.
+
+## The server
+The planner sends this to EPHEMERIS_URL, for `count` positions that are `step` seconds apart:
+
+    GET /positions?target=NAME&latitude=31.96&longitude=-111.6&elevation=2096&start=2027-01-08T02:05:00Z&step=900&count=45
+
+The reply has J2000 positions as seen from the site, in degrees and in order:
+
+    {"positions": [{"time": "2027-01-08T02:05:00Z", "ra": 359.947, "dec": 30.0}, ...]}
+
+404 means that the target is unknown, and 429 that the planner should wait.
+
+## What's proved, and what's only tested
+Proved:
+- In every minute of a window, the airmass and the moon separation that the planner works out keep
+  to your limits, and it finds no obstacle in the way. No checked minute that keeps to them is left
+  out.
+- Every minute of a window is in a span whose measured miss is within the tolerance. A target's list
+  of unrefined spans has all of its other minutes, and no more.
+- A difference in right ascension is always from -12 to 12 hours and leads to the right place, and
+  interpolation takes the short way around.
+- Every request comes out of the budget, which can't go below zero.
+- A request is only sent after the planner's count shows room for it and it has been saved to disk,
+  and it's counted afterward.
+
+Only tested:
+- The astronomy: airmass, obstacles, the sun and the moon, and the margins that cover a whole
+  minute. It's compared with textbook examples, three eclipses and a second theory of the moon.
+- Measuring a span's miss, and that a span which passes is within the tolerance between its samples
+  too. That's tried on generated flybys, and can't hold for a wobble that's faster than the samples.
+- That the count keeps every window at the server within its limit, with late and lost requests,
+  kills, disk failures and several runs at once.
+- Reading the setup and the replies, choosing what to fetch, and printing the plan.
