@@ -69,7 +69,7 @@ Proved:
   to your limits, and it finds no obstacle in the way. No checked minute that keeps to them is left
   out.
 - Every minute of a window is in a span whose measured miss is within the tolerance. A target's list
-  of unrefined spans has all of its other minutes, and no more.
+  of unrefined spans covers exactly the minutes that have no checked position.
 - A difference in right ascension is always from -12 to 12 hours and leads to the right place, and
   interpolation takes the short way around.
 - Every request comes out of the budget, which can't go below zero.

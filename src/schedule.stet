@@ -7,6 +7,9 @@ import ./tracks { Track }
 
 // Returns none for a minute that wasn't refined.
 pub fn sight_at(track: Track, night: Night, minute: Int) -> Sight? {
+  require 0 <= minute < track.minutes.size
+  claim (result is none) == (track.minutes[minute] is :unrefined(_))
+
   :checked(span) = track.minutes[minute] else return none
   Sight.of(span, track.tolerance, minute, night.minutes[minute])
 }
@@ -33,9 +36,13 @@ pub fn windows(track: Track, night: Night, limits: Limits) -> List<Interval> {
     }
   }
 
-  // No minute that could be used is left out.
+  // No minute that could be used is left out. This doesn't call `allow`, so that it would notice
+  // if that refused too much.
   claim every minute in 0..night.minutes.size {
-    if sight_at(track, night, minute) is some(sight) and limits.allow(sight) {
+    if sight_at(track, night, minute) is some(sight)
+        and sight.worst_airmass() <= limits.max_airmass
+        and sight.worst_moon_separation() >= limits.min_moon_separation
+        and not limits.horizon.any(obstacle => obstacle.may_hide(sight)) {
       any window in result { window.has(minute) }
     }
   }
