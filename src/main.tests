@@ -159,6 +159,24 @@ test "a mistake by the user costs no request" {
   })
 }
 
+test "the user is shown the name of an unknown field" {
+  with_setup(["Slow"], 50, () => {
+    (neighbor, name, shown) = each(
+      (`"max_airmass"`, "moon", "limits.moon"),
+      (`"latitude"`, "height", "site.height"),
+      (`"budget"`, "retries", "server.retries"),
+      (`"targets"`, "tolerance", "tolerance"),
+      (`"targets"`, `clear\u001b[2J`, `clear\x5cu001b[2J`),
+    )
+    setup = setup_file(["Slow"], 50).replace(neighbor, "\"{name}\": 3, {neighbor}")
+    write_file("setup.json", setup)
+    run = plan()
+    expect run.exit_code == 2 and run.stdout == "" and run.stderr.contains("isn't allowed here")
+    expect run.stderr.starts_with("asteroid-planner: \"{shown}\": ")
+    expect Peers.arrivals_ms.is_empty()
+  })
+}
+
 test "a night that never gets dark costs no request" {
   with_setup(["Slow"], 50, () => {
     write_file("north.json", setup_file(["Slow"], 50).replace("31.96", "60"))

@@ -1,5 +1,6 @@
 // The observer's setup file, which README.md describes.
 import json { Json }
+import system
 import ./frames { Site }
 import ./limits { Limits }
 import ./pacing { RateLimit, RequestCount }
@@ -33,7 +34,17 @@ pub data Setup is Json {
   tolerance_arcsec: Tolerance = 10.0,
 }
 
+// What's wrong with a setup. A json.Error would hide an unknown name when it's reported, in case
+// that were private, but here the person who reads it wrote the file.
+pub data Mistake { message: Text }
+
+pub Mistake is Shown {
+  fn text(self) -> LogLine { system.unquoted_line(@message) }
+}
+
 // A misspelled name is an error, since it could otherwise drop a limit without a word.
 pub fn Setup.parse(source: [u8]) -> Setup {
-  json.decode_strict<Setup>(source, accepts_non_finite: false)
+  json.decode_strict<Setup>(source, accepts_non_finite: false) catch e {
+    fail Mistake { message: e.public_message() }
+  }
 }

@@ -31,6 +31,8 @@ test "a mistake is refused, with where it is" {
     ("20}", `20}, "step_minutes": 0`, "step_minutes"),
     ("20}", `20}, "tolerance_arcsec": 0`, "tolerance_arcsec"),
   )
-  message = "{Setup.parse(smallest.replace(good, bad)).targets}" catch e { "{e}" }
-  expect message.contains(place)
+
+  // The command reports a failure as a LogLine, which may say less than the failure's own text.
+  message: LogLine = "{Setup.parse(smallest.replace(good, bad)).targets.size}" catch e { "{e}" }
+  expect message.unquoted().contains(place)
 }
