@@ -24,7 +24,7 @@ pub data Limits is Json {
 // In half a minute, the sky turns by up to this many degrees, and the moon moves by up to this many
 // against the stars.
 const sky_turn = 0.126
-const moon_drift = 0.007
+const moon_drift = 0.008
 
 // The degrees that nutation, aberration and the Earth's uneven turning may move a star by.
 const frame_error = 0.02
