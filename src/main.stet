@@ -13,8 +13,8 @@ import ./history
 import ./night { Evening, Night }
 import ./pacing { Pacer }
 import ./refinement
-import ./report { RowMinutes, Target }
-import ./schedule
+import ./report { RowMinutes }
+import ./schedule { Target }
 import ./setup { Setup }
 import ./spans
 import ./tracks { Track }
@@ -53,7 +53,32 @@ fn fetch_tracks(edit server: Ephemeris, setup: Setup, night: Night) -> List<Trac
   )
 }
 
+// Each of the setup's targets is scheduled by the setup's own limits and tolerance.
+spec fn follows(setup: Setup, night: Night, targets: [Target]) -> Bool {
+  targets.size == setup.targets.size and every i, target in targets {
+    target.name == setup.targets[i]
+      and target.track.minutes.size == night.minutes.size
+      and identical(target.track.tolerance, setup.tolerance_arcsec / 3600.0)
+      and target.is_scheduled_by(night, setup.limits)
+  }
+}
+
+fn plan_targets(edit server: Ephemeris, setup: Setup, night: Night) -> List<Target> {
+  claim follows(setup, night, result)
+
+  tracks = fetch_tracks(edit server, setup, night)
+  List.filled_by(tracks.size, i => Target(setup.targets[i], tracks[i], night, setup.limits))
+}
+
 fn run(options: Options) -> u8 {
+  // The plan is for the night, the targets and the limits that were asked for.
+  claim before report.night_plan(night, targets, _) {
+    any Setup.parse(_) returned setup {
+      identical(Night.find(setup.site, options.evening, setup.limits.max_sun_altitude), night)
+        and follows(setup, night, targets)
+    }
+  }
+
   setup = Setup.parse(io.read(options.setup.path()))
   url = settings.url("EPHEMERIS_URL") else fail error.other("EPHEMERIS_URL isn't set")
   night = Night.find(setup.site, options.evening, setup.limits.max_sun_altitude) else {
@@ -64,12 +89,11 @@ fn run(options: Options) -> u8 {
   budget = setup.server.budget
   pacer = Pacer.open(web.site(url), setup.server.rate_limit(), history.state_folder())
   var server = Ephemeris(pacer, setup.site, budget)
-  tracks = fetch_tracks(edit server, setup, night)
+  targets = plan_targets(edit server, setup, night)
 
-  targets = List.filled_by(tracks.size, i => Target { name: setup.targets[i], track: tracks[i] })
-  plan = report.night_plan(night, targets, setup.limits, options.row_minutes)
+  plan = report.night_plan(night, targets, options.row_minutes)
   io.write_stdout("{plan}\nRequests: {budget - server.requests_left} of {budget}\n")
-  if tracks.all(track => track.gaps().is_empty()) { 0 } else { exit_unrefined }
+  if targets.all(target => target.track.gaps().is_empty()) { 0 } else { exit_unrefined }
 }
 
 fn main() -> u8 {

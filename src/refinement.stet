@@ -69,6 +69,10 @@ pub fn refine(
   fetch: fn(Size, Grid) -> List<Position> fails Reason,
 ) -> List<Track> {
   require minute_count > 0
+  claim result.size == target_count
+  claim every track in result {
+    track.minutes.size == minute_count and identical(track.tolerance, tolerance)
+  }
 
   var tracks = List.filled(target_count, Track.new(minute_count, tolerance))
   var jobs = Heap<Job>()

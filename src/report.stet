@@ -3,28 +3,20 @@ import time
 import unicode
 import ./equatorial { Declination, RightAscension, separation }
 import ./intervals { Interval }
-import ./limits { Limits, Sight }
+import ./limits { Sight }
 import ./night { Night }
-import ./schedule
+import ./schedule { Target }
 import ./tracks { Track }
 
 pub type RowMinutes = Int where 1 <= it
 
-pub data Target { name: Text, track: Track }
-
 // Returns the windows in the order that they open, and then what couldn't be scheduled. Each window
 // has a row to point the telescope by every `row_minutes`.
-pub fn night_plan(
-  night: Night,
-  targets: [Target],
-  limits: Limits,
-  row_minutes: RowMinutes,
-) -> Text {
+pub fn night_plan(night: Night, targets: [Target], row_minutes: RowMinutes) -> Text {
   var windows = List<(Interval, Size)>(), unscheduled = "", gaps = List<List<Text>>()
   for index, target in targets {
-    own = schedule.windows(target.track, night, limits)
-    if own.is_empty() { unscheduled.add("  {target.name}\n") }
-    for window in own { windows.push((window, index)) }
+    if target.windows.is_empty() { unscheduled.add("  {target.name}\n") }
+    for window in target.windows { windows.push((window, index)) }
     for gap in target.track.gaps() {
       gaps.push([period(night, gap.interval), target.name, gap.reason.message])
     }

@@ -1,6 +1,7 @@
 import vectors { vec3 }
 import extra/space { Quat }
 import ./helpers { equator_span, moment, position }
+import ./limits { Limits }
 import ./night { Sky }
 
 test "coordinates round to their last digit, and carry" {
@@ -23,7 +24,7 @@ fn target(name: Str, start: Size, degrees: [F64; 5]) -> Target {
   var track = Track.new(8, 0.001)
   track.give_up(Interval { start: 0, end: 8 }, :out_of_budget)
   expect track.accept(equator_span(start, 8, degrees))
-  Target { name, track }
+  Target(name, track, still_night(), Limits { max_airmass: 2.0, min_moon_separation: 30.0 })
 }
 
 test "a plan has the windows in order, and then what was left out" {
@@ -32,8 +33,7 @@ test "a plan has the windows in order, and then what was left out" {
     target("Low", 0, [180.0; 5]),
     target("Early", 0, [45.0; 5]),
   ]
-  limits = Limits { max_airmass: 2.0, min_moon_separation: 30.0 }
-  expect night_plan(still_night(), targets, limits, 5) == """
+  expect night_plan(still_night(), targets, 5) == """
     Dark from 2027-01-07 23:58 to 2027-01-08 00:06 UTC
 
     23:58-00:06  Early  (8 min)

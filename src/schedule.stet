@@ -52,6 +52,42 @@ pub fn windows(track: Track, night: Night, limits: Limits) -> List<Interval> {
   }))
 }
 
+// The minute's position passed the midpoint check, and it keeps to each limit. This doesn't call
+// `allow`, so that a claim would notice a slip there.
+spec fn is_usable(track: Track, night: Night, limits: Limits, minute: Int) -> Bool {
+  0 <= minute < track.minutes.size
+    and minute < night.minutes.size
+    and track.minutes[minute] is :checked(span)
+    and span.interval.has(minute)
+    and span.miss() <= track.tolerance
+    and sight_at(track, night, minute) is some(sight)
+    and sight.worst_airmass() <= limits.max_airmass
+    and sight.worst_moon_separation() >= limits.min_moon_separation
+    and every obstacle in limits.horizon { not obstacle.may_hide(sight) }
+}
+
+pub data Target { name: Text, track: Track, windows: List<Interval> }
+
+// The windows have every minute in which the target can be observed, and no others.
+pub spec fn Target.is_scheduled_by(self, night: Night, limits: Limits) -> Bool {
+  (every window in @windows {
+    every minute in window.start..window.end { is_usable(@track, night, limits, minute) }
+  })
+    and every minute in 0..night.minutes.size {
+      if is_usable(@track, night, limits, minute) {
+        any window in @windows { window.has(minute) }
+      }
+    }
+}
+
+pub fn Target.new(name: Str, take track: Track, night: Night, limits: Limits) -> Target {
+  require track.minutes.size == night.minutes.size
+  claim result.is_scheduled_by(night, limits)
+  claim result.name == name and identical(result.track, track)
+
+  Target { name, windows: windows(track, night, limits), track }
+}
+
 // Estimates how many of a span's minutes would be scheduled if it were refined. It's only a guide
 // to where requests are best spent.
 pub fn promising_minutes(span: Span, night: Night, limits: Limits) -> Size {
