@@ -79,6 +79,25 @@ fn run(options: Options) -> u8 {
     }
   }
 
+  // That plan is what's printed, and the exit code is 0 only if it has no unrefined minute.
+  claim if succeeds {
+    every report.night_plan(_, targets, _) returned plan {
+      io.printed() is some(output)
+        and output.starts_with(plan)
+        and (result == 0) == every target in targets {
+          every coverage in target.track.minutes { coverage is :checked(_) }
+        }
+    }
+  }
+
+  // There's always a plan, unless it doesn't get dark.
+  claim if succeeds {
+    report.night_plan called
+      or any Setup.parse(_) returned setup {
+        Night.find(setup.site, options.evening, setup.limits.max_sun_altitude) is none
+      }
+  }
+
   setup = Setup.parse(io.read(options.setup.path()))
   url = settings.url("EPHEMERIS_URL") else fail error.other("EPHEMERIS_URL isn't set")
   night = Night.find(setup.site, options.evening, setup.limits.max_sun_altitude) else {

@@ -13,6 +13,11 @@ pub type RowMinutes = Int where 1 <= it
 // Returns the windows in the order that they open, and then what couldn't be scheduled. Each window
 // has a row to point the telescope by every `row_minutes`.
 pub fn night_plan(night: Night, targets: [Target], row_minutes: RowMinutes) -> Text {
+  // Each window that's written is one of its target's own.
+  claim before window_text(_, target, window, _) {
+    target.windows.has(window) and any own in targets { identical(own, target) }
+  }
+
   var windows = List<(Interval, Size)>(), unscheduled = "", gaps = List<List<Text>>()
   for index, target in targets {
     if target.windows.is_empty() { unscheduled.add("  {target.name}\n") }
@@ -24,9 +29,7 @@ pub fn night_plan(night: Night, targets: [Target], row_minutes: RowMinutes) -> T
 
   var plan = "Dark from {date_and_time(night.start)} to {date_and_time(night.end())} UTC\n"
   for (window, index) in windows.sorted_by(((window, _)) => window.start) {
-    target = targets[index]
-    plan.add("\n{period(night, window)}  {target.name}  ({window.length()} min)\n")
-    plan.add(pointing_table(night, target.track, window, row_minutes))
+    plan.add(window_text(night, targets[index], window, row_minutes))
   }
 
   if not unscheduled.is_empty() { plan.add("\nNo window found for:\n{unscheduled}") }
@@ -38,15 +41,20 @@ pub fn night_plan(night: Night, targets: [Target], row_minutes: RowMinutes) -> T
   plan
 }
 
-fn pointing_table(night: Night, track: Track, window: Interval, row_minutes: RowMinutes) -> Text {
+fn window_text(night: Night, target: Target, window: Interval, row_minutes: RowMinutes) -> Text {
+  claim before pointing_row(_, track, minute) {
+    identical(track, target.track) and window.has(minute)
+  }
+
   var rows: List<List<Text>> = [["UTC", "RA", "Dec", "Arcsec/min", "Airmass", "Moon"]]
   for minute in window.start..window.end {
     if (minute - window.start) % row_minutes == 0 or minute == window.end - 1 {
-      rows.push(pointing_row(night, track, minute))
+      rows.push(pointing_row(night, target.track, minute))
     }
   }
 
-  indented_table(rows, [:left, :left, :left, :right, :right, :right])
+  heading = "\n{period(night, window)}  {target.name}  ({window.length()} min)\n"
+  heading + indented_table(rows, [:left, :left, :left, :right, :right, :right])
 }
 
 // The position is for the start of the minute. The airmass and the moon are its worst.

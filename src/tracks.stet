@@ -66,6 +66,8 @@ pub fn Track.gaps(self) -> List<Gap> {
       and every minute in gap.interval.start..gap.interval.end { @minutes[minute] is :unrefined(_) }
   }
 
+  claim result.is_empty() == every coverage in @minutes { coverage is :checked(_) }
+
   var gaps = List<Gap>()
   for minute, coverage in @minutes {
     :unrefined(reason) = coverage else continue
