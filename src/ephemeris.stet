@@ -31,6 +31,7 @@ pub fn Ephemeris.new(take pacer: Pacer, observer: Site, budget: Size) -> Ephemer
 pub fn Ephemeris.positions(edit self, query: Query) -> List<Position> fails Reason {
   // Every request comes out of the budget, which can't go below zero.
   claim web.Http.send.calls.size <= old @requests_left - @requests_left
+  claim before web.Http.send(_) { web.Http.send.calls.size < old @requests_left }
   claim if succeeds { result.size == query.count }
 
   if @stopped_by is some(reason) { fail reason }

@@ -38,6 +38,12 @@ const exit_unrefined: u8 = 1
 const exit_no_plan: u8 = 2
 
 fn fetch_tracks(edit server: Ephemeris, setup: Setup, night: Night) -> List<Track> {
+  claim result.size == setup.targets.size
+  claim every track in result {
+    track.minutes.size == night.minutes.size
+      and identical(track.tolerance, setup.tolerance_arcsec / 3600.0)
+  }
+
   refinement.refine(
     setup.targets.size,
     night.minutes.size,
@@ -70,14 +76,13 @@ fn plan_targets(edit server: Ephemeris, setup: Setup, night: Night) -> List<Targ
   List.filled_by(tracks.size, i => Target(setup.targets[i], tracks[i], night, setup.limits))
 }
 
-fn run(options: Options) -> u8 {
+fn run(setup: Setup, options: Options) -> u8 {
   // The plan is for the night, the targets and the limits that were asked for.
-  claim before report.night_plan(night, targets, _) {
-    any Setup.parse(_) returned setup {
-      identical(Night.find(setup.site, options.evening, setup.limits.max_sun_altitude), night)
-        and follows(setup, night, targets)
-    }
+  claim before report.night_plan(night, _, _) {
+    identical(Night.find(setup.site, options.evening, setup.limits.max_sun_altitude), night)
   }
+
+  claim before report.night_plan(night, targets, _) { follows(setup, night, targets) }
 
   // That plan is what's printed, and the exit code is 0 only if it has no unrefined minute.
   claim if succeeds {
@@ -93,12 +98,12 @@ fn run(options: Options) -> u8 {
   // There's always a plan, unless it doesn't get dark.
   claim if succeeds {
     report.night_plan called
-      or any Setup.parse(_) returned setup {
-        Night.find(setup.site, options.evening, setup.limits.max_sun_altitude) is none
-      }
+      or Night.find(setup.site, options.evening, setup.limits.max_sun_altitude) is none
   }
 
-  setup = Setup.parse(io.read(options.setup.path()))
+  // The whole run keeps to the setup's budget.
+  claim before web.Http.send(_) { web.Http.send.calls.size < setup.server.budget }
+
   url = settings.url("EPHEMERIS_URL") else fail error.other("EPHEMERIS_URL isn't set")
   night = Night.find(setup.site, options.evening, setup.limits.max_sun_altitude) else {
     io.write_stdout("It doesn't get dark on {options.evening}.\n")
@@ -118,6 +123,8 @@ fn run(options: Options) -> u8 {
 fn main() -> u8 {
   options = cli.read<Options>("asteroid-planner") catch e { return cli.report(e) }
   with Http = client.new_pool(quiet: true) {
-    run(options) catch e { io.report(exit_no_plan, "asteroid-planner: {e}") }
+    run(Setup.parse(io.read(options.setup.path())), options) catch e {
+      io.report(exit_no_plan, "asteroid-planner: {e}")
+    }
   }
 }

@@ -7,7 +7,7 @@ import ./tracks { Track }
 
 // Returns none for a minute that wasn't refined.
 pub fn sight_at(track: Track, night: Night, minute: Int) -> Sight? {
-  require 0 <= minute < track.minutes.size
+  require 0 <= minute < track.minutes.size and minute < night.minutes.size
   claim (result is none) == (track.minutes[minute] is :unrefined(_))
 
   :checked(span) = track.minutes[minute] else return none
@@ -70,6 +70,8 @@ pub data Target { name: Text, track: Track, windows: List<Interval> }
 
 // The windows have every minute in which the target can be observed, and no others.
 pub spec fn Target.is_scheduled_by(self, night: Night, limits: Limits) -> Bool {
+  opaque
+
   (every window in @windows {
     every minute in window.start..window.end { is_usable(@track, night, limits, minute) }
   })
