@@ -104,6 +104,13 @@ fn run(setup: Setup, options: Options) -> u8 {
   // The whole run keeps to the setup's budget.
   claim before web.Http.send(_) { web.Http.send.calls.size < setup.server.budget }
 
+  // One pacer counts all of its requests, against the setup's limit.
+  claim Pacer.open.calls.size <= 1
+  claim before Pacer.open(_, limit, _) {
+    limit.max_requests == setup.server.max_requests
+      and limit.window == 1s * setup.server.window_seconds
+  }
+
   url = settings.url("EPHEMERIS_URL") else fail error.other("EPHEMERIS_URL isn't set")
   night = Night.find(setup.site, options.evening, setup.limits.max_sun_altitude) else {
     io.write_stdout("It doesn't get dark on {options.evening}.\n")

@@ -3,10 +3,11 @@
 // A server counts a request when it arrives, and any request may be held up on the way. So each one
 // is counted here from the last moment at which it could have arrived, and not from when it left.
 // That's why this uses a Window, and not a Limiter or a Client's `max_rate`.
-import rate_limit { Window, WindowLimit }
+import rate_limit { WindowLimit, micros_of }
 import tasks
 import web
 import ./history { History }
+import ./tally { Tally }
 
 pub type RequestCount = Int where 1 <= it <= 0x7fff_ffff
 
@@ -23,14 +24,17 @@ const max_journey: Duration = 10s + timeout + max_lateness
 pub type Pacer {
   site: web.Site,
   history: History,
-  limit: WindowLimit,
-  window: Window = Window.new(),
+  tally: Tally,
   paused_until: MonotonicTime = MonotonicTime.distant_past(),
 }
 
 // Waits for any other run that's using the server, and carries on the count from the history in
 // `folder`.
 pub fn Pacer.open(site: web.Site, limit: RateLimit, folder: Path) -> Pacer {
+  claim if succeeds {
+    result.tally.limit.n == limit.max_requests and result.tally.limit.per > limit.window
+  }
+
   server = site.destination() else panic("the server's address is a URL")
   var history = History.open(folder, "{server.host.lower_ascii().replace(":", "_")}_{server.port}")
 
@@ -43,17 +47,12 @@ pub fn Pacer.open(site: web.Site, limit: RateLimit, folder: Path) -> Pacer {
 
   // This allows for a server whose clock ticks coarsely, or runs a little slow.
   margin = min(limit.window / 10, 1s)
-  var pacer = Pacer {
-    site,
-    history,
-    limit: WindowLimit { n: limit.max_requests, per: limit.window + margin, exact: 4096 },
-  }
-
-  for age in ages { pacer.count(monotonic_now - age) }
-  pacer
+  var tally = Tally(WindowLimit { n: limit.max_requests, per: limit.window + margin, exact: 4096 })
+  for age in ages { tally.count(monotonic_now - age) }
+  Pacer { site, history, tally }
 }
 
-pub fn Pacer.window_length(self) -> Duration { @limit.per }
+pub fn Pacer.window_length(self) -> Duration { @tally.limit.per }
 
 // Holds the next request back for at least this long.
 pub fn Pacer.pause(edit self, duration: Duration) {
@@ -64,13 +63,28 @@ pub fn Pacer.pause(edit self, duration: Duration) {
 // sends nothing.
 pub fn Pacer.get(edit self, path: Url) -> web.SendResult {
   claim web.Http.send.calls.size <= 1
-  claim before web.Client.send(_, _, _) { last Pacer.has_room returned true }
+  claim before web.Client.send(_, _, _) { last Tally.has_room returned true }
   claim before web.Client.send(_, _, _) { History.reserve returned _ }
   claim if fails { web.Http.send never called }
-  claim after web.Client.send(_, _, _) returned _ { Pacer.count called }
+
+  // It's only sent once the clock shows that the earlier requests leave room for it.
+  claim before web.Client.send(_, _, _) {
+    any Clock.monotonic() returned now { (old @tally).allows(now) }
+  }
+
+  // It's counted from a time after its outcome was known, and no earlier request is lost.
+  claim after web.Client.send(_, _, _) returned _ {
+    any Clock.monotonic() returned now { Tally.count(_, now) called }
+  }
+
+  claim @tally.limit == old @tally.limit
+  claim if fails { @tally.counted == old @tally.counted }
+  claim if succeeds {
+    any Tally.count(_, at) returned _ { @tally.counted == old @tally.counted + [micros_of(at)] }
+  }
 
   wait(@paused_until - Clock.monotonic())
-  while not @has_room() { wait(@window.time_until_refill(@limit, Clock.monotonic())) }
+  while not @tally.has_room(Clock.monotonic()) { wait(@tally.time_until_room(Clock.monotonic())) }
   @history.reserve(Clock.now() + max_journey)
 
   // If a pooled connection were lost, the client would send the request again, uncounted.
@@ -78,19 +92,13 @@ pub fn Pacer.get(edit self, path: Url) -> web.SendResult {
   outcome = web.Client { site: @site }.send(path, request)
   if may_arrive_later(outcome) { wait(max_lateness) }
 
-  @count(Clock.monotonic())
-  @history.record(Clock.now(), @limit.per) catch e {
+  @tally.count(Clock.monotonic())
+  @history.record(Clock.now(), @window_length()) catch e {
     // The reservation stands, and only makes a later run wait longer.
     Log.line("can't update the history of requests: {e}")
   }
 
   outcome
-}
-
-fn Pacer.has_room(self) -> Bool { @window.remaining(@limit, Clock.monotonic()) > 0 }
-
-fn Pacer.count(edit self, arrival: MonotonicTime) {
-  :allowed = @window.try_take(@limit, arrival) else panic("the window had room")
 }
 
 // A 5xx may come from a gateway that has yet to pass the request on.
