@@ -2,40 +2,54 @@
 import json
 import tasks
 import time
+import vectors { Vec3, vec3 }
 import server/scenarios {
   CommandResult, FakeResponse, PeerRequest, Peers, main_host, peer_address, read_file, run_command,
   set_peer, start_command, wait, write_file,
 }
-import ./equatorial { mas_per_degree }
-import ./helpers { Flyby, busiest_window, moment }
+import ./equatorial { degrees_between, mas_per_degree, separation }
+import ./frames { Site, altitude, azimuth }
+import ./helpers { Flyby, FlybyDraw, Thousandths, busiest_window, date, moment }
+import ./limits { Limits, Obstacle }
+import ./printed { Printed }
+import ./setup { Server }
+import ./sun_moon
 
 with scenarios
 
 // ## The fake server
 
-const flybys = Map.of_pairs([
+const usual_flybys: Map<Text, Flyby> = Map.of_pairs([
   ("Slow", Flyby { ra: 0.0, dec: 30.0, minute: 180.0, minutes_to_45: 50_000.0 }),
   ("Fast", Flyby { ra: 120.0, dec: 10.0, minute: 400.0, minutes_to_45: 900.0 }),
   ("Southern", Flyby { ra: 100.0, dec: -70.0, minute: 0.0, minutes_to_45: 1e6 }),
 ])
 
-shared type FakeServer { arrivals_ms: List<Int> = [] }
+// The flybys count their minutes from `epoch`.
+shared type FakeServer {
+  flybys: Map<Text, Flyby> = usual_flybys,
+  epoch: Moment = moment("2027-01-08T00:00:00Z"),
+  arrivals_ms: List<Int> = [],
+  queries: List<Map<Text, Text>> = [],
+}
 
 FakeServer is Peers {
   fn respond(edit self, request: PeerRequest) -> FakeResponse {
     @arrivals_ms.push(request.at.ms())
+    @queries.push(request.query)
     expect busiest_window(@arrivals_ms, 1m) <= 3
 
-    flyby = flybys.get(request.query["target"]) else return FakeResponse { status: 404 }
+    flyby = @flybys.get(request.query["target"]) else return FakeResponse { status: 404 }
     step = request.query["step"].to_int() else panic("the step is a number")
     count = request.query["count"].to_int() else panic("the count is a number")
-    rows = List.filled_by(count, i => row(flyby, moment(request.query["start"]) + 1s * step * i))
+    start = moment(request.query["start"])
+    rows = List.filled_by(count, i => row(flyby, @epoch, start + 1s * step * i))
     FakeResponse { body: json.object().raw_list("positions", rows).finish() }
   }
 }
 
-fn row(flyby: Flyby, at: Moment) -> Text {
-  position = flyby.position_at((at - moment("2027-01-08T00:00:00Z")).seconds())
+fn row(flyby: Flyby, epoch: Moment, at: Moment) -> Text {
+  position = flyby.position_at((at - epoch).seconds())
   json.object()
     .put("time", time.format(at))
     .put("ra", F64(position.ra) / F64(mas_per_degree))
@@ -183,6 +197,147 @@ test "a night that never gets dark costs no request" {
     expect run_command("north.json 2027-06-21")
       == CommandResult { stdout: "It doesn't get dark on 2027-06-21.\n" }
     expect Peers.arrivals_ms.is_empty()
+  })
+}
+
+// ## Whole plans for generated setups, compared with where the targets really are
+
+type DaysSince1900 = Int where 0 <= it <= 73_048
+type Step = Int where 1 <= it <= 240
+
+data SetupDraw {
+  latitude: Thousandths,
+  longitude: Thousandths,
+  airmass: Thousandths,
+  moon: Thousandths,
+  sun: Thousandths,
+  wall_from: Thousandths,
+  wall_to: Thousandths,
+  tolerance: Thousandths,
+  step: Step,
+  budget: u8,
+}
+
+// The sites are short of the polar circles, so that it always gets dark and light again.
+fn SetupDraw.setup(self) -> Setup {
+  wall = Obstacle {
+    from_azimuth: F64(@wall_from) * 0.36,
+    to_azimuth: F64(@wall_to) * 0.36,
+    altitude: 50.0,
+  }
+
+  Setup {
+    site: Site {
+      latitude: 45.0 - F64(@latitude) * 0.09,
+      longitude: F64(@longitude) * 0.36 - 180.0,
+    },
+    limits: Limits {
+      max_airmass: 4.0 - F64(@airmass) * 0.003,
+      min_moon_separation: 40.0 - F64(@moon) * 0.04,
+      max_sun_altitude: F64(@sun) * -0.02,
+      horizon: [wall],
+    },
+    targets: ["Drawn", "Overhead", "Moonlit"],
+    server: Server { max_requests: 3, window_seconds: 60, budget: 3 + Int(@budget) / 8 },
+    step_minutes: @step,
+    tolerance_arcsec: 1.0 + F64(@tolerance) * 0.1,
+  }
+}
+
+// Returns a flyby that's at `direction` in the site's sky, `minute` minutes after `epoch`.
+fn flyby_through(site: Site, epoch: Moment, minute: Int, direction: Vec3<F64>) -> Flyby {
+  v = site.j2000_to_horizon(epoch + 1m * minute).inverse().rotate(direction)
+  Flyby {
+    ra: v.y.atan2(v.x).to_degrees(),
+    dec: altitude(v),
+    minute: F64(minute),
+    minutes_to_45: 400.0,
+  }
+}
+
+// Returns how many degrees a target is inside the nearest of the limits, which is negative if it's
+// outside one. It's worked out from the setup, and shares only the astronomy with the planner.
+fn leeway(setup: Setup, target: Str, at: Moment) -> F64 {
+  position = Peers.flybys[target].position_at((at - Peers.epoch).seconds())
+  real = setup.site.j2000_to_horizon(at).rotate(position.direction())
+  var least = min(
+    altitude(real) - (1.0 / setup.limits.max_airmass).asin().to_degrees(),
+    degrees_between(real, sun_moon.moon(setup.site, at)) - setup.limits.min_moon_separation,
+  )
+  for wall in setup.limits.horizon {
+    width = clockwise(wall.from_azimuth, wall.to_azimuth)
+    along = clockwise(wall.from_azimuth, azimuth(real))
+    aside = min(along - width, 360.0 - along) * altitude(real).to_radians().cos()
+    least = min(least, max(altitude(real) - wall.altitude, aside))
+  }
+
+  least
+}
+
+fn clockwise(from: F64, to: F64) -> F64 {
+  if to < from { to - from + 360.0 } else { to - from }
+}
+
+fn expect_true_darkness(printed: Printed, setup: Setup) {
+  for minute in -1..=printed.minute_count + 1 {
+    sun = altitude(sun_moon.sun(setup.site, printed.start + 1m * minute))
+    expect (sun <= setup.limits.max_sun_altitude) == (0 <= minute <= printed.minute_count)
+  }
+}
+
+// The plan has to have a row for every minute of a window.
+fn expect_true_windows(printed: Printed, setup: Setup, target: Str) {
+  flyby = Peers.flybys[target]
+  rows = Map.of(printed.rows.filter(row => row.target == target), row => (row.minute, row.position))
+  expect printed.unscheduled.has(target) == rows.is_empty()
+
+  for minute in 0..printed.minute_count {
+    at = printed.start + 1m * minute
+    second = (at - Peers.epoch).seconds()
+    is_unrefined = printed.gaps.any(gap => gap.has(target, minute))
+    expect printed.windows.count(window => window.has(target, minute)) == Int(rows.has(minute))
+
+    if rows.get(minute) is some(shown) {
+      expect not is_unrefined
+      expect leeway(setup, target, at) >= 0.0 and leeway(setup, target, at + 1m) >= 0.0
+
+      // Rounding to the printed digits adds up to 0.9 arcseconds.
+      expect separation(shown, flyby.position_at(second)) * 3600.0 <= setup.tolerance_arcsec + 0.9
+    } else if not is_unrefined {
+      // A minute is only left out without a word if it's near a limit.
+      motion = separation(flyby.position_at(second), flyby.position_at(second + 60))
+      expect leeway(setup, target, at + 30s) < 0.3 + 2.0 * motion
+    }
+  }
+}
+
+test "a printed plan is true of the real sky, whatever the setup" (
+  draw: SetupDraw,
+  flyby: FlybyDraw,
+  days: DaysSince1900,
+) {
+  setup = draw.setup()
+  evening = date("1900-01-01").plus_days(days) else panic("that's a date")
+
+  // This is about 18:00 at the site. Two of the targets are overhead and on the moon at midnight.
+  epoch = evening.start_of_day() + 18h - 1s * (draw.longitude * 86 - 43_200)
+  moon = sun_moon.moon(setup.site, epoch + 6h)
+  Peers.epoch = epoch
+  Peers.flybys = Map.of_pairs([
+    ("Drawn", flyby.flyby()),
+    ("Overhead", flyby_through(setup.site, epoch, 360, vec3(0.0, 0.0, 1.0))),
+    ("Moonlit", flyby_through(setup.site, epoch, 360, moon)),
+  ])
+
+  with_setup([], 0, () => {
+    write_file("setup.json", json.encode(setup))
+    run = run_command("setup.json {evening} --every 1")
+    printed = Printed.read(run.stdout)
+    expect run.exit_code == if printed.gaps.is_empty() { 0 } else { 1 }
+    expect printed.requests == Peers.arrivals_ms.size and printed.requests <= setup.server.budget
+    expect printed.windows.map(window => window.start).is_sorted()
+    expect_true_darkness(printed, setup)
+    for target in setup.targets { expect_true_windows(printed, setup, target) }
   })
 }
 
