@@ -200,6 +200,59 @@ test "a night that never gets dark costs no request" {
   })
 }
 
+// ## Each setting reaches the plan
+
+// Plans with one part of the usual setup replaced, and with a row for every 30 minutes by default.
+fn plan_with(target: Str, usual: Str, changed: Str) -> Printed {
+  setup = setup_file([target], 50)
+  expect setup.contains(usual)
+  write_file("setup.json", setup.replace(usual, changed))
+  run = run_command("setup.json 2027-01-07")
+  expect run.exit_code == 0
+  Printed.read(run.stdout)
+}
+
+test "a target's window ends when the moon gets too near" {
+  with_setup([], 0, () => {
+    // It sets at about 05:00, and is 85.9 degrees from the moon at dusk and 84.4 by then.
+    (limit, ends) = each(("0", [178]), ("85", [107]), ("86", List<Int>()))
+    printed = plan_with("Slow", `separation":30`, "separation\": {limit}")
+    expect printed.windows.map(window => window.end) == ends
+  })
+}
+
+test "the night is as long as max_sun_altitude makes it" {
+  with_setup([], 0, () => {
+    printed = plan_with("Fast", `"max_airmass"`, `"max_sun_altitude": -6, "max_airmass"`)
+    expect printed.start == moment("2027-01-08T01:05:00Z") and printed.minute_count == 776
+  })
+}
+
+test "the tolerance decides how much is fetched again" {
+  with_setup([], 0, () => {
+    (target, tolerance, requests) = each(("Fast", 10, 12), ("Fast", 600, 1), ("Slow", 10, 1))
+    printed = plan_with(target, `"targets"`, "\"tolerance_arcsec\": {tolerance}, \"targets\"")
+    expect printed.requests == requests
+  })
+}
+
+test "the first request is for the setup's site and step, over the whole night" {
+  with_setup([], 0, () => {
+    printed = plan_with("Slow", "-111.6}", `-111.6, "elevation": 2096}, "step_minutes": 20`)
+    expect printed.rows.map(row => row.minute) == [0, 30, 60, 90, 120, 150, 177]
+    [query] = Peers.queries else panic("there's one request")
+    expect ["latitude", "longitude", "elevation", "start", "step", "count"].map(name => query[name])
+      == ["31.96", "-111.6", "2096", "2027-01-08T02:05:00Z", "300", "133"]
+  })
+}
+
+test "requests are paced by the setup's limit" {
+  with_setup([], 0, () => {
+    _ = plan_with("Fast", `3,"window_seconds":60`, `1,"window_seconds":7200`)
+    expect (Peers.arrivals_ms[1] - Peers.arrivals_ms[0]) / 1000 == 7201
+  })
+}
+
 // ## Whole plans for generated setups, compared with where the targets really are
 
 type DaysSince1900 = Int where 0 <= it <= 73_048
