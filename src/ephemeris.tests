@@ -74,6 +74,12 @@ test "a refusal is retried when the server says, or else after a whole window" {
   expect run.answers == [both_rows()] and run.seconds == [0, 7, 68] and run.requests_left == 7
 }
 
+test "Retry-After is obeyed even if the rest of the refusal breaks off" {
+  head = "HTTP/1.1 {each(429, 503)} X\r\nretry-after: 600\r\ncontent-length: 99\r\n\r\nslow"
+  run = session([[test_peers.send(0, head), Step { action: :close }], reply(200, two_rows)])
+  expect run.answers == [both_rows()] and run.seconds[1] >= 600
+}
+
 test "retries stop at the budget" {
   run = session([refusal(1), reply(500)], queries: 2, budget: 2)
   expect run.answers == [Answer.failed(:out_of_budget), Answer.failed(:out_of_budget)]

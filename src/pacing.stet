@@ -88,7 +88,8 @@ pub fn Pacer.get(edit self, path: Url) -> web.SendResult {
   @history.reserve(Clock.now() + max_journey)
 
   // If a pooled connection were lost, the client would send the request again, uncounted.
-  request = web.Request { headers: [("connection", "close")], timeout }
+  // `truncate_body` keeps a refusal's Retry-After when its body breaks off.
+  request = web.Request { headers: [("connection", "close")], timeout, truncate_body: true }
   outcome = web.Client { site: @site }.send(path, request)
   if may_arrive_later(outcome) { wait(max_lateness) }
 
