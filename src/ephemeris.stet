@@ -105,6 +105,17 @@ data Reply is Json { positions: List<Row> }
 data Row is Json { time: Moment, ra: F64, dec: F64 }
 
 fn read_positions(body: [u8], query: Query) -> List<Position> fails Reason {
+  // A reply is only used if it has a position for each time that was asked for, in order.
+  claim if succeeds {
+    json.decode<Reply>(body) returns sent
+      and sent.positions.size == query.count
+      and result.size == query.count
+      and every i, row in sent.positions {
+        row.time == query.start + 1s * query.step_seconds * i
+          and Position.from_degrees(row.ra, row.dec) == result[i]
+      }
+  }
+
   reply = json.decode<Reply>(body) catch e { fail bad_reply(query, "{e}") }
   if reply.positions.size != query.count {
     fail bad_reply(query, "it has {reply.positions.size} positions, not {query.count}")

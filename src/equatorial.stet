@@ -31,16 +31,18 @@ pub fn ra_difference(from: RightAscension, to: RightAscension) -> Int {
 // The shorter arc between two right ascensions, worded apart from `ra_difference`.
 spec fn ra_distance(a: Int, b: Int) -> Int { min((a - b).abs(), full_turn - (a - b).abs()) }
 
+// It's on the short way from one position to the other, and not past either end.
+pub spec fn Position.is_between(self, from: Position, to: Position) -> Bool {
+  ra_distance(from.ra, @ra) + ra_distance(@ra, to.ra) == ra_distance(from.ra, to.ra)
+    and min(from.dec, to.dec) <= @dec <= max(from.dec, to.dec)
+}
+
 // Returns the position that's `part` out of `whole` of the way from `from` to `to`.
 pub fn interpolate(from: Position, to: Position, part: Int, whole: Int) -> Position {
   require 0 <= part <= whole and 1 <= whole <= Int(u32.max_value())
   claim if part == 0 { result == from }
   claim if part == whole { result == to }
-
-  // It never goes the long way around the sky, or past either end.
-  claim ra_distance(from.ra, result.ra) + ra_distance(result.ra, to.ra)
-    == ra_distance(from.ra, to.ra)
-  claim min(from.dec, to.dec) <= result.dec <= max(from.dec, to.dec)
+  claim result.is_between(from, to)
 
   Position {
     ra: (from.ra + ra_difference(from.ra, to.ra) * part / whole).floor_mod(full_turn),

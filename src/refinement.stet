@@ -18,6 +18,14 @@ fn Grid.end(self) -> Int { @start + @span_minutes * @span_count }
 fn Grid.split(self, positions: [Position]) -> List<Span> {
   require positions.size == @sample_count()
 
+  // Each position goes to the time that it was fetched for.
+  claim result.size == @span_count
+  claim every i, span in result {
+    span.interval.start == @start + i * @span_minutes
+      and span.interval.length() == @span_minutes
+      and every k, sample in span.samples { sample == positions[4 * i + k] }
+  }
+
   List.filled_by(@span_count, i => {
     start = @start + i * @span_minutes
     own = positions[i * legs_per_span..]

@@ -27,6 +27,18 @@ pub fn Span.miss(self) -> F64 {
 pub fn Span.position_at(self, second: Int) -> Position {
   require 60 * @interval.start <= second <= 60 * @interval.end
 
+  // It passes through each sample at that sample's time, and goes the short way between them.
+  spec leg_seconds = 15 * (@interval.end - @interval.start)
+  claim every i, sample in @samples {
+    if second == 60 * @interval.start + i * leg_seconds { result == sample }
+  }
+
+  claim every i in 0..4 {
+    if 0 <= second - 60 * @interval.start - i * leg_seconds <= leg_seconds {
+      result.is_between(@samples[i], @samples[i + 1])
+    }
+  }
+
   elapsed = second - 60 * @interval.start
   leg_length = seconds_per_leg(@interval.length())
   leg = min(elapsed / leg_length, legs_per_span - 1)
