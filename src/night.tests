@@ -22,6 +22,17 @@ test "a pole is dark all day in winter, and never in summer" {
   expect Night.find(pole, date("2027-12-21"), -18.0) is none
 }
 
+test "of two stretches of darkness in one day, the night is the longer" {
+  // The sun is highest at 12:14 in February and at 11:44 in November, so it can be dark on both
+  // sides of that within a day that begins at 12:00.
+  site = Site { latitude: 80.0, longitude: 0.0 }
+  (evening, edge) =
+    each(("2027-02-11", "2027-02-11T12:05:00Z"), ("2027-11-03", "2027-11-04T11:55:00Z"))
+  limit = altitude(sun_moon.sun(site, moment(edge)))
+  night = Night.find(site, date(evening), limit) else panic("it gets dark")
+  expect 20 * 60 < night.minutes.size < minutes_per_day
+}
+
 test "the sun is down for all of the night" (site: Site, day: u8) {
   evening = date("2027-01-01").plus_days(Int(day)) else panic("that's in 2027")
   night = Night.find(site, evening, -12.0) else return

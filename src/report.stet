@@ -3,7 +3,6 @@ import time
 import unicode
 import ./equatorial { Declination, RightAscension, separation }
 import ./intervals { Interval }
-import ./limits { Sight }
 import ./night { Night }
 import ./schedule { Target }
 import ./tracks { Track }
@@ -59,8 +58,8 @@ fn window_text(night: Night, target: Target, window: Interval, row_minutes: RowM
 
 // The position is for the start of the minute. The airmass and the moon are its worst.
 fn pointing_row(night: Night, track: Track, minute: Int) -> List<Text> {
-  :checked(span) = track.minutes[minute] else panic("a scheduled minute was checked")
-  sight = Sight.of(span, track.tolerance, minute, night.minutes[minute])
+  (:checked(span), some(sight)) = (track.minutes[minute], schedule.sight_at(track, night, minute))
+    else panic("a scheduled minute was checked")
   position = span.position_at(60 * minute)
   [
     clock_time(night.time_of(minute)),

@@ -3,6 +3,7 @@ import extra/space { Quat }
 import ./helpers { equator_span, moment, position }
 import ./limits { Limits }
 import ./night { Sky }
+import ./printed { Printed }
 
 test "coordinates round to their last digit, and carry" {
   expect format_ra(position(213.9154, 0.0).ra) == "14:15:39.7"
@@ -54,4 +55,32 @@ test "a plan has the windows in order, and then what was left out" {
       23:58-00:02  Late  the request budget ran out
 
     """
+}
+
+type Minute = overhead | underfoot | unaffordable | too_fast
+
+fn target_with(name: Str, minutes: [Minute; 8]) -> Target {
+  var track = Track.new(8, 0.001)
+  for at, minute in minutes {
+    interval = Interval { start: at, end: at + 1 }
+    match minute {
+      :overhead => expect track.accept(equator_span(at, at + 1, [0.0; 5]))
+      :underfoot => expect track.accept(equator_span(at, at + 1, [180.0; 5]))
+      :unaffordable => track.give_up(interval, :out_of_budget)
+      :too_fast => track.give_up(interval, :too_fast)
+    }
+  }
+
+  Target(name, track, still_night(), Limits { max_airmass: 2.0, min_moon_separation: 30.0 })
+}
+
+test "every window and every unrefined span is printed, once" (a: [Minute; 8], b: [Minute; 8]) {
+  printed = Printed.read(night_plan(still_night(), [target_with("A", a), target_with("B", b)], 1))
+  (name, minutes) = each(("A", a), ("B", b))
+  for at, minute in minutes {
+    expect printed.windows.count(window => window.has(name, at)) == Int(minute is :overhead)
+    expect printed.gaps.count(gap => gap.has(name, at)) == Int(minute is :unaffordable | :too_fast)
+  }
+
+  expect printed.unscheduled.has(name) == not minutes.has(:overhead)
 }

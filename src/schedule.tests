@@ -22,6 +22,22 @@ test "a star on the equator is under airmass 2 for as long as the hour angle for
   expect is_near(F64(window.length()), 2.0 * 215.0, 3.0)
 }
 
+test "a wide tolerance shortens a window, since the target may be that much lower" {
+  night = night_at(kitt_peak, "2027-01-07")
+  [track] = refine(
+    1,
+    night.minutes.size,
+    60,
+    5.0,
+    _ => 0,
+    (_, grid) => star(112.0, 0.0).positions(grid),
+  ) else panic("there's one track")
+  [window] = windows(track, night, usual) else panic("there's one window")
+
+  // It's 35 degrees up at an hour angle of 189 minutes.
+  expect is_near(F64(window.length()), 2.0 * 189.0, 3.0)
+}
+
 test "the full moon rules out a star beside it" {
   night = night_at(kitt_peak, "2027-01-21")
   track = follow(star(120.0, 20.0), night)
