@@ -44,6 +44,11 @@ pub fn History.reserve(self, latest: Moment) { @save(@arrivals + [latest]) }
 
 // Saves a request that has arrived by `now`, and forgets those that are a `window` older.
 pub fn History.record(edit self, now: Moment, window: Duration) {
+  claim @arrivals.has(now)
+  claim every arrival in old @arrivals {
+    if now - arrival < window { @arrivals.has(arrival) }
+  }
+
   @arrivals.retain(arrival => now - arrival < window)
   @arrivals.push(now)
   @save(@arrivals)

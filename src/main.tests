@@ -5,7 +5,7 @@ import time
 import vectors { Vec3, vec3 }
 import server/scenarios {
   CommandResult, FakeResponse, PeerRequest, Peers, main_host, peer_address, read_file, run_command,
-  set_peer, start_command, wait, write_file,
+  set_disk_fault, set_peer, start_command, wait, write_file,
 }
 import ./equatorial { degrees_between, mas_per_degree, separation }
 import ./frames { Site, altitude, azimuth }
@@ -434,6 +434,52 @@ test "a request that arrives after its run was killed is counted from then" {
   })
 }
 
+test "a killed run's last request is allowed for as long as it could take to arrive" {
+  with_setup(["Slow", "Southern"], 50, () => {
+    // Its reservation is slow to save, and it arrives 30 s after its reply would have been given
+    // up.
+    set_disk_fault(:slow(1s))
+    set_peer("ephemeris", :slow(50s))
+    killed = start_command("setup.json 2027-01-07")
+    wait(15s)
+    killed.signal(:kill)
+
+    set_disk_fault(:ok)
+    set_peer("ephemeris", :ok)
+    expect plan().exit_code == 0 and plan().exit_code == 0 and Peers.arrivals_ms.size == 5
+
+    // The next run waited for it.
+    expect Peers.queries.map(query => query["target"])[..3] == ["Slow", "Slow", "Southern"]
+  })
+}
+
+test "a history with more requests than the limit counts the newest" {
+  with_setup(["Slow"], 50, () => {
+    began = Clock.now()
+    arrivals = [55s, 54s, 53s, 30s, 20s, 10s].map(age => time.format(began - age))
+    write_file(history_file(), json.object().put("arrivals", arrivals).finish())
+    expect plan().exit_code == 0 and (Peers.arrivals_ms[0] - began.ms()) / 1000 == 31
+  })
+}
+
+test "the history is kept where README.md says" {
+  (variable, folder) = each(
+    ("HOME=/me", "/me/.local/state"),
+    ("HOME=/me LOCALAPPDATA=/apps", "/apps"),
+    ("HOME=/me LOCALAPPDATA=/apps XDG_STATE_HOME=/state", "/state"),
+  )
+  scenarios.run(
+    main,
+    autostart: false,
+    settings: ["EPHEMERIS_URL={peer_address("ephemeris")}"],
+    () => {
+      write_file("setup.json", setup_file(["Slow"], 50))
+      expect run_command("{variable} setup.json 2027-01-07").exit_code == 0
+      expect read_file(history_file().replace("/state", folder)) is not none
+    },
+  )
+}
+
 test "a history from the far future only delays a run by two minutes" {
   with_setup(["Slow"], 50, () => {
     write_file(history_file(), json.object().put("arrivals", ["2090-01-01T00:00:00Z"; 9]).finish())
@@ -452,9 +498,10 @@ test "nothing is sent if the history is damaged" {
 }
 
 test "nothing is sent if the history can't be saved" {
-  with_setup(["Slow"], 50, () => {
+  with_setup(["Slow", "Southern"], 50, () => {
     main_host().edit_disk(disk => disk.free_bytes = 0)
     run = plan()
+    expect run.stderr.count("can't save the history") == 1  // It doesn't go on trying.
     expect run.exit_code == 1 and run.stdout.contains("the history of requests couldn't be saved")
     expect Peers.arrivals_ms.is_empty()
   })

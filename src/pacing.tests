@@ -1,5 +1,6 @@
 import client
 import fake_net
+import io
 import system { FakeDisk }
 import test_peers { Step, response_steps, with_peers }
 import ./helpers { busiest_window }
@@ -69,4 +70,15 @@ test "a pause holds back the next request" {
 
 test "whatever becomes of the requests, no window has too many" (fates: [Fate; 10]) {
   expect busiest_window(arrivals(fates), 1m) <= 3
+}
+
+test "each server has a history of its own, whatever the case of its name" {
+  sites = [
+    web.site("http://EPHEMERIS:80"),
+    web.site("http://ephemeris"),
+    web.site("http://ephemeris:81"),
+    web.site("http://other"),
+  ]
+  for site in sites { _ = Pacer.open(site, three_a_minute, "state") }
+  expect io.list_names("state") == ["ephemeris_80.lock", "ephemeris_81.lock", "other_80.lock"]
 }
