@@ -80,6 +80,21 @@ test "Retry-After is obeyed even if the rest of the refusal breaks off" {
   expect run.answers == [both_rows()] and run.seconds[1] >= 600
 }
 
+test "Retry-After is obeyed for up to an hour" {
+  expect session([refusal(3600), reply(200, two_rows)]).seconds == [0, 3600]
+}
+
+test "an error is retried after a second, once it can no longer be on its way" {
+  (status, delay) = each((408, 1), (500, 31), (504, 31), (599, 31))
+  run = session([reply(status), reply(200, two_rows)])
+  expect run.answers == [both_rows()] and run.seconds == [0, delay]
+}
+
+test "a redirect isn't followed, since that would be a request that nobody counted" {
+  redirect = reply(each(301, 302, 307), header: "location: /elsewhere\r\n")
+  expect session([redirect]).answers == [Answer.failed(:rejected)]
+}
+
 test "retries stop at the budget" {
   run = session([refusal(1), reply(500)], queries: 2, budget: 2)
   expect run.answers == [Answer.failed(:out_of_budget), Answer.failed(:out_of_budget)]
@@ -106,8 +121,12 @@ test "errors, hangs and broken replies cost one query, and not the next" {
 }
 
 test "a request that's turned down isn't repeated" {
-  (status, reason) =
-    each((404, Reason.unknown_target), (400, Reason.rejected), (302, Reason.rejected))
+  (status, reason) = each(
+    (404, Reason.unknown_target),
+    (400, Reason.rejected),
+    (302, Reason.rejected),
+    (204, Reason.bad_reply),
+  )
   expect session([reply(status)]).answers == [Answer.failed(reason)]
 }
 

@@ -67,6 +67,11 @@ pub fn Pacer.get(edit self, path: Url) -> web.SendResult {
   claim before web.Client.send(_, _, _) { History.reserve returned _ }
   claim if fails { web.Http.send never called }
 
+  // The client makes no request of its own, after a redirect or on a pooled connection that's lost.
+  claim before web.Client.send(_, _, request) {
+    request.max_redirects == 0 and request.headers.has(("connection", "close"))
+  }
+
   // It's only sent once the clock shows that the earlier requests leave room for it.
   claim before web.Client.send(_, _, _) {
     any Clock.monotonic() returned now { (old @tally).allows(now) }
@@ -87,7 +92,6 @@ pub fn Pacer.get(edit self, path: Url) -> web.SendResult {
   while not @tally.has_room(Clock.monotonic()) { wait(@tally.time_until_room(Clock.monotonic())) }
   @history.reserve(Clock.now() + max_journey)
 
-  // If a pooled connection were lost, the client would send the request again, uncounted.
   // `truncate_body` keeps a refusal's Retry-After when its body breaks off.
   request = web.Request { headers: [("connection", "close")], timeout, truncate_body: true }
   outcome = web.Client { site: @site }.send(path, request)

@@ -33,8 +33,8 @@ fn arrivals(fates: [Fate], before_each: concurrent fn(edit Pacer) = no_pause) ->
         :answered(ms) => (ms, response_steps(ms, 200, ""))
         :refused => (0, response_steps(0, 429, ""))
         :late_after_error(ms) => (ms, response_steps(0, 502, ""))
-        :dropped => (max_lateness.ms(), [Step { action: :reset }])
-        :stalled => (45_000, [])
+        :dropped => (30_000, [Step { action: :reset }])
+        :stalled => (50_000, [])
       }
 
       counted.push(event.at_ms + delay_ms)
@@ -66,6 +66,19 @@ test "a request that was held up counts from when it arrived" {
 
 test "a pause holds back the next request" {
   expect arrivals([:refused, :refused], pacer => pacer.pause(7s)).map(ms => ms / 1000) == [7, 14]
+}
+
+test "a shorter pause doesn't cut a longer one short" {
+  expect arrivals([:refused], pacer => {
+    pacer.pause(7s)
+    pacer.pause(1s)
+  })[0] / 1000 == 7
+}
+
+test "a request with no clear outcome counts from 30 s after it was given up on" {
+  (fate, seconds) = each((Fate.late_after_error(0), 30), (Fate.dropped, 30), (Fate.stalled, 50))
+  expect arrivals([fate, :answered(0), :answered(0), :answered(0)])[1..].map(ms => ms / 1000)
+    == [seconds, seconds, seconds + 61]
 }
 
 test "whatever becomes of the requests, no window has too many" (fates: [Fate; 10]) {
