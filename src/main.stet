@@ -20,8 +20,8 @@ import ./spans
 import ./tracks { Track }
 
 // No request can go around the budget, or the pacing.
-claim never uses web.Http.send except [Ephemeris.positions]
-claim never uses web.Http.send except [Pacer.get]
+claim never uses network except [Ephemeris.positions]
+claim never uses network except [Pacer.get]
 
 // Plans the night that begins on DATE, with positions from the server at EPHEMERIS_URL.
 data Options {
