@@ -436,8 +436,7 @@ test "a request that arrives after its run was killed is counted from then" {
 
 test "a killed run's last request is allowed for as long as it could take to arrive" {
   with_setup(["Slow", "Southern"], 50, () => {
-    // Its reservation is slow to save, and it arrives 30 s after its reply would have been given
-    // up.
+    // Its reservation is slow to save, and it arrives 30 s after it would have timed out.
     set_disk_fault(:slow(1s))
     set_peer("ephemeris", :slow(50s))
     killed = start_command("setup.json 2027-01-07")

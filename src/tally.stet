@@ -27,14 +27,7 @@ pub spec fn Tally.allows(self, now: MonotonicTime) -> Bool {
 pub fn Tally.new(limit: WindowLimit) -> Tally {
   claim result.limit == limit and result.counted.size == 0
 
-  window = Window.new()
-  prove every t: Int {
-    window.is_well_formed(limit) and window.used_at(limit, t) == 0
-  } by {
-    rate_limit.idle_stays_idle(window, limit, t, t)
-  }
-
-  Tally { limit, counted: proof_only([]), window }
+  Tally { limit, counted: proof_only([]), window: Window.new() }
 }
 
 pub fn Tally.has_room(self, now: MonotonicTime) -> Bool {
