@@ -34,13 +34,17 @@
   the spans with the most minutes that look observable go first.
 - A request that gets a 408, a 429, a 5xx or no answer within 20 s is tried three times in all. Any
   other failure isn't retried. Either way its span is reported as unrefined, and the run goes on.
-- Retry-After is obeyed, and a 429 without it is followed by a wait of one window.
+- Retry-After is obeyed for the rest of the run, and a 429 without it is followed by a wait of one
+  window. The next run doesn't know of either wait.
+- A redirect isn't followed, and counts as a rejected request.
 - All fetching stops, and the plan so far is printed, if a third try gets a 429 or can't connect, if
   the server asks for a wait of over an hour, or if the history of requests can't be saved.
 - A request with a 5xx or no answer may still be on its way, so 30 s pass before it's counted and
   the run goes on. One that arrives later than that could break the server's limit.
 - The limit is kept for one user of one machine, and for each host name and port as it's spelled.
   Runs that use the same server take turns. Requests by others aren't known, and a clock that's set
-  forward between runs makes the last run's requests look older than they are.
-- A damaged history stops the run before any request.
-- A setup with an unknown field, no targets or a repeated target is refused.
+  forward makes earlier runs' requests look older than they are. Requests are only remembered for
+  the window in the last run's setup, so a run with a longer one may not know of them all.
+- A damaged or unreadable history stops the run before any request.
+- A setup with an unknown field, no targets or a repeated target is refused, and the message names
+  the field.

@@ -64,23 +64,46 @@ The reply has J2000 positions as seen from the site, in degrees and in order:
 404 means that the target is unknown, and 429 that the planner should wait.
 
 ## What's proved, and what's only tested
-Proved:
-- In every minute of a window, the airmass and the moon separation that the planner works out keep
-  to your limits, and it finds no obstacle in the way. No checked minute that keeps to them is left
-  out.
-- Every minute of a window is in a span whose measured miss is within the tolerance. A target's list
-  of unrefined spans covers exactly the minutes that have no checked position.
-- A difference in right ascension is always from -12 to 12 hours and leads to the right place, and
-  interpolation takes the short way around.
-- Every request comes out of the budget, which can't go below zero.
-- A request is only sent after the planner's count shows room for it and it has been saved to disk,
-  and it's counted afterward.
+Proved, and where each proof stops:
+- **The limits.** Each target in your setup is scheduled by your setup's limits and tolerance, in
+  the night that's found for its site and sun limit. In every minute of a window, the airmass and
+  the moon separation that the planner works out keep to your limits, and it finds no obstacle in
+  the way. No checked minute that keeps to them is left out. Working those out, and finding the
+  night, are only tested.
+- **Unrefined spans.** Every minute of a window is in a span whose measured miss is within your
+  tolerance. A target's list of unrefined spans covers exactly the minutes that have no checked
+  position, and a run that prints a plan exits with 0 exactly when there are none. Measuring the
+  miss is only tested.
+- **The printed plan.** It's written from that schedule. Each window in it is one of its target's,
+  and each row is for a minute of its window. The text itself is only tested, as is that it leaves
+  out no window or unrefined span.
+- **Zero hours.** A difference in right ascension is always from -12 to 12 hours and leads to the
+  right place. An interpolated position is on the short way between the two samples around it, and
+  is the sample itself at a sample's time.
+- **Replies.** A reply is only used if it has a position for each time that was asked for, and its
+  positions are dealt out to the spans in order. That the right target and times are asked for is
+  only tested.
+- **The budget.** A run never makes more requests than your setup's budget, retries included, and
+  uses the network for nothing else. It asks for no redirects or reused connections, which could add
+  requests unseen.
+- **The server's limit, within a run.** A request is only sent once the clock shows that fewer than
+  `max_requests` were counted in the last `window_seconds`, and the call that saves it to disk has
+  succeeded. Each is counted from a time after its reply came or was given up on. This supposes that
+  the monotonic clock never goes backward. The rest of that rule is only tested, as below.
+
+Checked at run time:
+- The ranges of the setup's values, the date and the server's positions.
+- That there's room in the window for each request that's counted. The planner stops if not.
 
 Only tested:
-- The astronomy: airmass, obstacles, the sun and the moon, and the margins that cover a whole
-  minute. It's compared with textbook examples, three eclipses and a second theory of the moon.
-- Measuring a span's miss, and that a span which passes is within the tolerance between its samples
-  too. That's tried on generated flybys, and can't hold for a wobble that's faster than the samples.
-- That the count keeps every window at the server within its limit, with late and lost requests,
-  kills, disk failures and several runs at once.
-- Reading the setup and the replies, choosing what to fetch, and printing the plan.
+- The astronomy: airmass, obstacles, darkness, the sun and the moon. It's compared with textbook
+  examples, three eclipses and a second theory of the moon, all written down from memory.
+- The margins that cover a whole minute, each by itself.
+- That a span which passes is within the tolerance between its samples too. That's tried on
+  generated flybys, and can't hold for a wobble that's faster than the samples.
+- Whole printed plans. For generated sites, dates and setups, each minute is compared with where the
+  target really is, by the planner's own astronomy. One script checks altitudes by other formulas.
+- That every window at the server stays within its limit, with late and lost requests, kills, disk
+  failures, reruns and several runs at once. That includes what the history on disk holds.
+- That a request is sent as soon as there's room, and the rules for retries.
+- Reading the setup and reporting its mistakes, and choosing what to fetch.
