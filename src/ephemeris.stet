@@ -34,6 +34,11 @@ pub fn Ephemeris.positions(edit self, query: Query) -> List<Position> fails Reas
   claim before web.Http.send(_) { web.Http.send.calls.size < old @requests_left }
   claim if succeeds { result.size == query.count }
 
+  // Positions only come from a reply that was checked against this query.
+  claim if succeeds {
+    any read_positions(_, asked) returned found { asked == query and found == result }
+  }
+
   if @stopped_by is some(reason) { fail reason }
   var trouble = Reason.no_answer
   for _ in 0..max_tries {

@@ -56,6 +56,8 @@ pub fn Pacer.window_length(self) -> Duration { @tally.limit.per }
 
 // Holds the next request back for at least this long.
 pub fn Pacer.pause(edit self, duration: Duration) {
+  claim identical(@tally, old @tally)
+
   @paused_until = max(@paused_until, Clock.monotonic() + duration)
 }
 
