@@ -408,6 +408,17 @@ test "a second run waits for the first one's window, and no longer" {
   })
 }
 
+test "a run counts the requests of an earlier one that had a shorter window" {
+  with_setup(["Slow", "Southern"], 50, () => {
+    // One request in 20 s keeps to the server's three a minute too.
+    gentle = setup_file(["Slow", "Southern", "Vulcan"], 50)
+      .replace(`3,"window_seconds":60`, `1,"window_seconds":20`)
+    write_file("gentle.json", gentle)
+    expect run_command("gentle.json 2027-01-07").exit_code == 1 and plan().exit_code == 0
+    expect Peers.arrivals_ms.map(ms => (ms - Peers.arrivals_ms[0]) / 1000) == [0, 21, 42, 61, 82]
+  })
+}
+
 test "runs at the same time share the limit" {
   with_setup(["Slow", "Southern"], 50, () => {
     runs = simulate(only: [], () => tasks.map_index(3, _ => plan()))
