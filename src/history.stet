@@ -49,6 +49,11 @@ pub fn History.record(edit self, now: Moment, window: Duration) {
     if now - arrival < window { @arrivals.has(arrival) }
   }
 
+  // A later run may have any window, and needs as many of the newest as its limit allows.
+  claim every i, arrival in old @arrivals {
+    if i >= old @arrivals.size - 10_000 { @arrivals.has(arrival) }
+  }
+
   @arrivals.retain(arrival => now - arrival < window)
   @arrivals.push(now)
   @save(@arrivals)

@@ -85,6 +85,29 @@ test "whatever becomes of the requests, no window has too many" (fates: [Fate; 1
   expect busiest_window(arrivals(fates), 1m) <= 3
 }
 
+type Few = Int where 1 <= it <= 4
+type Seconds = Int where 1 <= it <= 100
+
+data Run { idle: Seconds, max_requests: Few, window: Seconds, requests: Few }
+
+test "each run keeps to its own limit over all requests, whatever the earlier runs' limits" (
+  runs: [Run; 4],
+) {
+  site = web.site("http://ephemeris:80")
+  var sent = List<Moment>()
+  for run in runs {
+    _ = tasks.sleep(1s * run.idle)
+    limit = RateLimit { max_requests: run.max_requests, window: 1s * run.window }
+    var pacer = Pacer.open(site, limit, "state")
+    for _ in 0..run.requests {
+      with Http = web.FakeHttp { replies: [web.reply(200)] } { _ = pacer.get("/") }
+      now = Clock.now()
+      sent.push(now)
+      expect sent.count(at => now - at <= limit.window) <= limit.max_requests
+    }
+  }
+}
+
 test "each server has a history of its own, whatever the case of its name" {
   sites = [
     web.site("http://EPHEMERIS:80"),
