@@ -43,8 +43,9 @@
   the run goes on. One that arrives later than that could break the server's limit.
 - The limit is kept for one user of one machine, and for each host name and port as it's spelled.
   Runs that use the same server take turns. Requests by others aren't known, and a clock that's set
-  forward makes earlier runs' requests look older than they are. Requests are only remembered for
-  the window in the last run's setup, so a run with a longer one may not know of them all.
+  forward makes earlier runs' requests look older than they are.
+- The newest 10,000 requests are remembered, and any others that are in the last run's window. So
+  only a limit of over 10,000, after a run with a shorter window, may not count them all.
 - A damaged or unreadable history stops the run before any request.
 - A setup with an unknown field, no targets or a repeated target is refused, and the message names
   the field.

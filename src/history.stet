@@ -4,6 +4,10 @@ import io
 import json { Json }
 import settings
 
+// This many of the newest requests are kept however old they are, since a later run may have a
+// longer window than the one that made them.
+const always_kept = 10_000
+
 data Saved { arrivals: List<Moment> }
 Saved is Json { is_saved = true }
 
@@ -42,19 +46,25 @@ pub fn History.open(folder: Path, server: Str) -> History {
 // run is killed before it can `record` the request.
 pub fn History.reserve(self, latest: Moment) { @save(@arrivals + [latest]) }
 
-// Saves a request that has arrived by `now`, and forgets those that are a `window` older.
+// Saves a request that has arrived by `now`. It forgets those that are a `window` older, unless
+// they're among the newest.
 pub fn History.record(edit self, now: Moment, window: Duration) {
   claim @arrivals.has(now)
   claim every arrival in old @arrivals {
     if now - arrival < window { @arrivals.has(arrival) }
   }
 
-  // A later run may have any window, and needs as many of the newest as its limit allows.
+  // A later run needs as many of the newest as its limit allows, whatever its window.
   claim every i, arrival in old @arrivals {
     if i >= old @arrivals.size - 10_000 { @arrivals.has(arrival) }
   }
 
-  @arrivals.retain(arrival => now - arrival < window)
+  var forgotten = 0
+  while @arrivals.size - forgotten > always_kept and now - @arrivals[forgotten] >= window {
+    forgotten += 1
+  }
+
+  @arrivals.remove_range(0, forgotten)
   @arrivals.push(now)
   @save(@arrivals)
 }

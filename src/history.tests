@@ -13,10 +13,20 @@ fn record_all(seconds: [Int]) {
 
 fn saved() -> List<Moment> { History.open("state", "server").arrivals }
 
-test "a request is kept until it's a window old, and no longer" {
+test "the newest requests are kept, however old they are" {
   record_all([0, 1, 30])
+  record_all([100_000_000])
+  expect saved() == [at(0), at(1), at(30), at(100_000_000)]
+}
+
+test "an earlier request is kept until it's a window old, and no longer" {
+  newest = List.filled(10_000, at(30))
+  History.open("state", "server").save([at(0), at(1)] + newest)
   record_all([60])
-  expect saved() == [at(1), at(30), at(60)]
+  expect saved() == [at(1)] + newest + [at(60)]
+
+  record_all([1000])
+  expect saved() == newest[1..] + [at(60), at(1000)]
 }
 
 test "a reservation is kept beside the earlier requests" {
