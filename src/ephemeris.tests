@@ -84,6 +84,11 @@ test "Retry-After is obeyed for up to an hour" {
   expect session([refusal(3600), reply(200, two_rows)]).seconds == [0, 3600]
 }
 
+test "Retry-After on a refusal that isn't retried holds back the next query" {
+  run = session([reply(403, header: "retry-after: 600\r\n"), reply(200, two_rows)], queries: 2)
+  expect run.answers == [Answer.failed(:rejected), both_rows()] and run.seconds == [0, 600]
+}
+
 test "an error is retried after a second, once it can no longer be on its way" {
   (status, delay) = each((408, 1), (500, 31), (504, 31), (599, 31))
   run = session([reply(status), reply(200, two_rows)])
