@@ -89,6 +89,26 @@ test "Retry-After on a refusal that isn't retried holds back the next query" {
   expect run.answers == [Answer.failed(:rejected), both_rows()] and run.seconds == [0, 600]
 }
 
+type Status = Int where 200 <= it <= 599
+type Seconds = Int where 0 <= it <= 7200
+
+test "whatever the status, no request is sent sooner than Retry-After says" (
+  drawn: Status,
+  seconds: Seconds,
+) {
+  status = each(drawn, 200, 404, 429)
+  var replies: List<List<Step>> = [reply(status, two_rows, "retry-after: {seconds}\r\n")]
+  if seconds <= 3600 { replies.push(reply(200, two_rows)) }
+  run = session(replies, queries: 2, budget: 2)
+
+  if status == 200 { expect run.answers[0] == both_rows() }
+  if seconds <= 3600 {
+    expect run.seconds[1] == seconds + if status >= 500 { 30 } else { 0 }
+  } else {
+    expect run.answers[1] == Answer.failed(:throttled)
+  }
+}
+
 test "an error is retried after a second, once it can no longer be on its way" {
   (status, delay) = each((408, 1), (500, 31), (504, 31), (599, 31))
   run = session([reply(status), reply(200, two_rows)])
