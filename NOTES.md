@@ -34,8 +34,8 @@
   the spans with the most minutes that look observable go first.
 - A request that gets a 408, a 429, a 5xx or no answer within 20 s is tried three times in all. Any
   other failure isn't retried. Either way its span is reported as unrefined, and the run goes on.
-- Retry-After is obeyed for the rest of the run, and a 429 without it is followed by a wait of one
-  window. The next run doesn't know of either wait.
+- Retry-After is obeyed on any reply, for the rest of the run, and a 429 without it is followed by a
+  wait of one window. The next run doesn't know of either wait.
 - A redirect isn't followed, and counts as a rejected request.
 - All fetching stops, and the plan so far is printed, if a third try gets a 429 or can't connect, if
   the server asks for a wait of over an hour, or if the history of requests can't be saved.

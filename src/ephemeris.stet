@@ -49,6 +49,7 @@ pub fn Ephemeris.positions(edit self, query: Query) -> List<Position> fails Reas
     }
 
     @requests_left -= 1
+    @back_off(outcome)
     if outcome is :response(response) and response.status == 200 {
       return read_positions(response.body, query)
     }
@@ -56,7 +57,7 @@ pub fn Ephemeris.positions(edit self, query: Query) -> List<Position> fails Reas
     Log.line("{query.target}: {system.unquoted_line(outcome.describe())}")
     trouble = reason_for(outcome)
     if trouble is :unknown_target | :rejected | :bad_reply { fail trouble }
-    @back_off(outcome)
+    if @stopped_by is some(reason) { fail reason }
   }
 
   if trouble is :unreachable | :throttled { fail @stop(trouble) }
@@ -96,14 +97,19 @@ table reason_for_status(status: u16) -> Reason {
   else             => :rejected
 }
 
-// Waits as long as the server asks. A 429 that doesn't say is given a whole window to clear.
-fn Ephemeris.back_off(edit self, outcome: web.SendResult) fails Reason {
-  asked = if outcome is :response(response) { response.retry_after(Clock.now()) } else { none }
-  if asked is some(duration) and duration > max_pause { fail @stop(:throttled) }
+// Holds the next request back for as long as the server asks, whatever the reply's status. A 429
+// that doesn't say is given a whole window to clear.
+fn Ephemeris.back_off(edit self, outcome: web.SendResult) {
+  if outcome is :response(response) and response.retry_after(Clock.now()) is some(asked) {
+    if asked > max_pause { @stopped_by = :throttled } else { @pacer.pause(asked) }
+    return
+  }
 
-  @pacer.pause(
-    asked else if outcome.status() == 429 { @pacer.window_length() } else { retry_delay }
-  )
+  match reason_for(outcome) {
+    :throttled => @pacer.pause(@pacer.window_length())
+    :no_answer | :unreachable => @pacer.pause(retry_delay)
+    else => {}
+  }
 }
 
 data Reply is Json { positions: List<Row> }
