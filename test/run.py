@@ -31,8 +31,8 @@ def start(server, *arguments):
     return subprocess.Popen(command, env={**os.environ, **settings}, stdout=subprocess.PIPE, text=True)
 
 
-def finish(run, exit_code):
-    plan = run.communicate(timeout=100)[0]
+def finish(run, exit_code, seconds=100):
+    plan = run.communicate(timeout=seconds)[0]
     assert run.returncode == exit_code, (run.returncode, plan)
     return plan
 
@@ -91,7 +91,8 @@ def three_demo_runs_at_once(port):
     check_every_minute(plans[0], json.loads((DEMO / "setup.json").read_text())["site"])
 
 
-def many_targets_in_the_longest_night_at_the_finest_step(port):
+# Writes large.json, and returns a server for its 100 targets, which never set.
+def serve_large_setup(port):
     asteroids = {f"A{i}": (i * 3.6, -60, 0.001) for i in range(100)}
     server = serve(port, asteroids=asteroids, max_requests=1000)
     setup = {
@@ -102,8 +103,24 @@ def many_targets_in_the_longest_night_at_the_finest_step(port):
         "step_minutes": 1,
     }
     pathlib.Path("large.json").write_text(json.dumps(setup))
+    return server
+
+
+def many_targets_in_the_longest_night_at_the_finest_step(port):
+    server = serve_large_setup(port)
     assert finish(start(server, "large.json", "2027-06-21"), 0).count("(1440 min)") == 100
+
+
+def a_plan_that_waits_to_be_read_holds_up_no_other_run(port):
+    server = serve_large_setup(port)
+    with start(server, "large.json", "2027-06-21", "--every", "1") as paged:
+        # As a pager does, this reads the top of a plan that's too long for the pipe.
+        assert paged.stdout.readline().startswith("Dark from")
+        finish(start(server, DEMO / "setup.json", "2027-01-07"), 1, seconds=30)
+        assert paged.poll() is None
+        assert paged.stdout.read().count("(1440 min)") == 100
 
 
 three_demo_runs_at_once(int(os.environ["PORT"]))
 many_targets_in_the_longest_night_at_the_finest_step(int(os.environ["PORT"]) + 1)
+a_plan_that_waits_to_be_read_holds_up_no_other_run(int(os.environ["PORT"]) + 2)
