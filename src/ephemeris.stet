@@ -64,6 +64,9 @@ pub fn Ephemeris.positions(edit self, query: Query) -> List<Position> fails Reas
   fail trouble
 }
 
+// Ends this run's turn at the server, by dropping the history and its lock.
+pub fn Ephemeris.close(take self) {}
+
 fn Ephemeris.stop(edit self, reason: Reason) -> Reason {
   @stopped_by = reason
   reason

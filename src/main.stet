@@ -111,6 +111,11 @@ fn run(setup: Setup, options: Options) -> u8 {
       and limit.window == 1s * setup.server.window_seconds
   }
 
+  // Printing waits for whoever reads it, so no other run may be kept from the server meanwhile.
+  claim before io.write_stdout(_) {
+    if Pacer.open called { Ephemeris.close called }
+  }
+
   url = settings.url("EPHEMERIS_URL") else fail error.other("EPHEMERIS_URL isn't set")
   night = Night.find(setup.site, options.evening, setup.limits.max_sun_altitude) else {
     io.write_stdout("It doesn't get dark on {options.evening}.\n")
