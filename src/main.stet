@@ -126,9 +126,11 @@ fn run(setup: Setup, options: Options) -> u8 {
   pacer = Pacer.open(web.site(url), setup.server.rate_limit(), history.state_folder())
   var server = Ephemeris(pacer, setup.site, budget)
   targets = plan_targets(edit server, setup, night)
+  request_count = budget - server.requests_left
+  server.close()
 
   plan = report.night_plan(night, targets, options.row_minutes)
-  io.write_stdout("{plan}\nRequests: {budget - server.requests_left} of {budget}\n")
+  io.write_stdout("{plan}\nRequests: {request_count} of {budget}\n")
   if targets.all(target => target.track.gaps().is_empty()) { 0 } else { exit_unrefined }
 }
 
