@@ -8,6 +8,19 @@
 - **Is the request budget the same as the server's limit?** They're taken as two things. The limit
   is so many requests in any window, and the planner waits for it. The budget is a total for one
   run, and the planner stops at it.
+- **Should the next run obey a Retry-After too?** It doesn't. A run that's told to wait two hours
+  stops, but one that's started straight after it sends a request. The wait could be saved with the
+  history, and a wrong one would then block every run until it had passed.
+- **Is there a longest wait for the server's limit?** There's none, so with a window of a day, a
+  full window or a 429 without Retry-After holds the plan back until the night is over. It could
+  print the plan so far, as it does for a Retry-After of over an hour.
+- **Should the setup have a time zone?** It has none, so DATE goes by longitude. Where the calendar
+  is a day ahead of that, as in Samoa and Tonga, the plan is for the night after the one meant.
+- **Is an obstacle with no width a mistake?** One from 90 to 90, or from 360 to 0, is taken as a
+  thin pole. Someone who meant the whole horizon is sent behind it, so it could be refused instead.
+- **Is a server known by its address?** It is, so `localhost` and `127.0.0.1` have separate counts,
+  and together can break its limit. So can runs with different state folders. The setup could name
+  the server instead.
 
 ## Rules that must always hold
 1. In every minute that I'm told to observe, the target is within my airmass limit, above my
@@ -34,6 +47,8 @@
   the spans with the most minutes that look observable go first.
 - A request that gets a 408, a 429, a 5xx or no answer within 20 s is tried three times in all. Any
   other failure isn't retried. Either way its span is reported as unrefined, and the run goes on.
+- A reply that breaks off counts as no answer. If it gave no length, it's taken for a wrong reply,
+  and isn't retried.
 - Retry-After is obeyed on any reply, for the rest of the run, and a 429 without it is followed by a
   wait of one window. The next run doesn't know of either wait.
 - A redirect isn't followed, and counts as a rejected request.
@@ -42,8 +57,9 @@
 - A request with a 5xx or no answer may still be on its way, so 30 s pass before it's counted and
   the run goes on. One that arrives later than that could break the server's limit.
 - The limit is kept for one user of one machine, and for each host name and port as it's spelled.
-  Runs that use the same server take turns. Requests by others aren't known, and a clock that's set
-  forward makes earlier runs' requests look older than they are.
+  Runs that use the same server take turns, and a turn ends before the plan is printed. Requests by
+  others aren't known, and a clock that's set forward makes earlier runs' requests look older than
+  they are.
 - The newest 10,000 requests are remembered, and any others that are in the last run's window. So
   only a limit of over 10,000, after a run with a shorter window, may not count them all.
 - A damaged or unreadable history stops the run before any request.

@@ -12,8 +12,9 @@ This builds it, and plans a night against a stand-in server with made-up asteroi
     python3 demo/server.py 8765 &
     EPHEMERIS_URL=http://127.0.0.1:8765 tmp/main demo/setup.json 2027-01-07 --every 120
 
-The date is that of the evening at your site. `--every` is the minutes between rows, and is 30 by
-default. The demo's budget is too small on purpose, so its plan includes:
+The date is that of the evening at your site, going by its longitude. So where the calendar is a day
+ahead of that, as in Samoa and Tonga, give the day before. `--every` is the minutes between rows,
+and is 30 by default. The demo's budget is too small on purpose, so its plan includes:
 
     04:05-09:05  Demo Fast  (300 min)
       UTC    RA          Dec        Arcsec/min  Airmass   Moon
@@ -42,7 +43,7 @@ demo/setup.json is an example. Angles are in degrees, and a field with no defaul
 | `limits.max_airmass` | As the secant of the zenith angle | |
 | `limits.min_moon_separation` | From the moon's center | |
 | `limits.max_sun_altitude` | How low the sun is when it counts as dark | -18 |
-| `limits.horizon` | Obstacles, each hiding the sky below `altitude`, from `from_azimuth` clockwise to `to_azimuth`. North is 0 and east is 90 | none |
+| `limits.horizon` | Obstacles, each hiding the sky below `altitude`, from `from_azimuth` clockwise to `to_azimuth`. North is 0 and east is 90, and 0 to 360 is all the way around | none |
 | `targets` | Names that the server knows | |
 | `server.max_requests`, `server.window_seconds` | The server's limit: so many requests in any window | |
 | `server.budget` | The most requests for one run, retries included | |
@@ -104,6 +105,8 @@ Only tested:
 - Whole printed plans. For generated sites, dates and setups, each minute is compared with where the
   target really is, by the planner's own astronomy. One script checks altitudes by other formulas.
 - That every window at the server stays within its limit, with late and lost requests, kills, disk
-  failures, reruns and several runs at once. That includes what the history on disk holds.
-- That a request is sent as soon as there's room, and the rules for retries.
+  failures, reruns with other limits and several runs at once. That includes what the history on
+  disk holds.
+- That a request is sent as soon as there's room, and the rules for retries and Retry-After.
+- That a plan which is waiting to be read holds up no other run.
 - Reading the setup and reporting its mistakes, and choosing what to fetch.
