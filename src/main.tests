@@ -191,6 +191,40 @@ test "the user is shown the name of an unknown field" {
   })
 }
 
+// Returns the usual setup with these obstacles, each as its two azimuths and its altitude.
+fn setup_with_horizon(obstacles: [(F64, F64, F64)]) -> Text {
+  horizon = obstacles.map(((from, to, top)) => {
+    json.object().put("from_azimuth", from).put("to_azimuth", to).put("altitude", top).finish()
+  })
+
+  setup_file(["Slow"], 8)
+    .replace(`"max_airmass"`, "\"horizon\": [{horizon.join(",")}], \"max_airmass\"")
+}
+
+test "an obstacle with no width is refused, and the message says which and what to write" {
+  with_setup([], 0, () => {
+    (obstacles, name): (List<(F64, F64, F64)>, Str) = each(
+      ([(360.0, 0.0, 60.0)], "limits.horizon[0]"),
+      ([(270.0, 300.0, 40.0), (90.0, 90.0, 60.0)], "limits.horizon[1]"),
+      ([(0.0, 0.0, 20.0)], "limits.horizon[0]"),
+    )
+    write_file("setup.json", setup_with_horizon(obstacles))
+    run = run_command("{each("", "EPHEMERIS_URL= ")}setup.json 2027-01-07")
+    expect run.exit_code == 2 and run.stdout == "" and Peers.arrivals_ms.is_empty()
+    expect run.stderr.contains(name) and run.stderr.contains("0 to 360 is all the way around")
+  })
+}
+
+test "an obstacle may be thin, go all the way around, or begin or end at north" {
+  with_setup([], 0, () => {
+    obstacles = [(0.0, 360.0, 20.0), (90.0, 90.5, 60.0), (360.0, 10.0, 30.0), (350.0, 0.0, 30.0)]
+    write_file("setup.json", setup_with_horizon(obstacles))
+    run = run_command("EPHEMERIS_URL= setup.json 2027-01-07")
+    expect run.exit_code == 2 and run.stdout == "" and run.stderr.contains("EPHEMERIS_URL")
+    expect plan().exit_code == 0
+  })
+}
+
 test "a night that never gets dark costs no request" {
   with_setup(["Slow"], 50, () => {
     write_file("north.json", setup_file(["Slow"], 50).replace("31.96", "60"))
