@@ -1,3 +1,5 @@
+import ./helpers { Thousandths }
+
 const smallest = `
   {
     "site": {"latitude": 31.96, "longitude": -111.6},
@@ -35,4 +37,24 @@ test "a mistake is refused, with where it is" {
   // The command reports a failure as a LogLine, which may say less than the failure's own text.
   message: LogLine = "{Setup.parse(smallest.replace(good, bad)).targets.size}" catch e { "{e}" }
   expect message.unquoted().contains(place)
+}
+
+// With so few, two azimuths often name one direction, in the same way or in two ways.
+const azimuths = [-0.0, 0.0, 1e-300, 0.5, 90.0, 90.000001, 359.999999, 360.0]
+
+test "an obstacle is accepted exactly when its two edges differ, or it goes all the way around" (
+  drawn: Thousandths,
+) {
+  edges = azimuths[..] + [F64(drawn) * 0.36]
+  for from in edges {
+    for to in edges {
+      wall = "\{\"from_azimuth\": {from}, \"to_azimuth\": {to}, \"altitude\": 60\}"
+      source = smallest.replace("30}", "30, \"horizon\": [{wall}]\}")
+      if from % 360.0 != to % 360.0 or to - from == 360.0 {
+        expect Setup.parse(source).limits.horizon.size == 1
+      } else {
+        expect Setup.parse(source) fails Mistake { .. }
+      }
+    }
+  }
 }
