@@ -16,8 +16,6 @@
   print the plan so far, as it does for a Retry-After of over an hour.
 - **Should the setup have a time zone?** It has none, so DATE goes by longitude. Where the calendar
   is a day ahead of that, as in Samoa and Tonga, the plan is for the night after the one meant.
-- **Is an obstacle with no width a mistake?** One from 90 to 90, or from 360 to 0, is taken as a
-  thin pole. Someone who meant the whole horizon is sent behind it, so it could be refused instead.
 - **Is a server known by its address?** It is, so `localhost` and `127.0.0.1` have separate counts,
   and together can break its limit. So can runs with different state folders. The setup could name
   the server instead.

@@ -43,7 +43,7 @@ demo/setup.json is an example. Angles are in degrees, and a field with no defaul
 | `limits.max_airmass` | As the secant of the zenith angle | |
 | `limits.min_moon_separation` | From the moon's center | |
 | `limits.max_sun_altitude` | How low the sun is when it counts as dark | -18 |
-| `limits.horizon` | Obstacles, each hiding the sky below `altitude`, from `from_azimuth` clockwise to `to_azimuth`. North is 0 and east is 90, and 0 to 360 is all the way around | none |
+| `limits.horizon` | Obstacles, each hiding the sky below `altitude`, from `from_azimuth` clockwise to `to_azimuth`. North is 0 and east is 90, and 0 to 360 is all the way around. One with equal azimuths, or from 360 to 0, is refused | none |
 | `targets` | Names that the server knows | |
 | `server.max_requests`, `server.window_seconds` | The server's limit: so many requests in any window | |
 | `server.budget` | The most requests for one run, retries included | |

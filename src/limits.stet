@@ -13,6 +13,11 @@ pub type Separation = F64 where 0.0 <= it <= 180.0
 
 // Something that hides the sky below `altitude`, from one azimuth clockwise to another.
 pub data Obstacle is Json { from_azimuth: Azimuth, to_azimuth: Azimuth, altitude: Altitude }
+  where has_width(from_azimuth, to_azimuth), "has no width (0 to 360 is all the way around)"
+
+pub fn has_width(from: Azimuth, to: Azimuth) -> Bool {
+  from != to and not (from == 360.0 and to == 0.0)
+}
 
 pub data Limits is Json {
   max_airmass: Airmass,

@@ -130,15 +130,22 @@ test "an obstacle may hide a target if any place that it could reach is behind i
   top: Degrees,
   blur: Degrees,
 ) {
-  obstacle = Obstacle { from_azimuth: F64(from), to_azimuth: F64(to), altitude: F64(top) / 4.0 }
+  // A setup can't have an obstacle with no width, so that becomes a thin pole.
+  edge = if has_width(F64(from), F64(to)) { F64(to) } else { F64(to % 360) + 1e-6 }
+  obstacle = Obstacle { from_azimuth: F64(from), to_azimuth: edge, altitude: F64(top) / 4.0 }
   for up in 1..90 by 11 {
     for around in 0..360 by 17 {
       sight = Sight { ..high, altitude: F64(up), azimuth: F64(around), blur: F64(blur) / 20.0 }
       if obstacle.may_hide(sight) { continue }
       for bearing in 0..360 by 30 {
         (height, side) = sight.moved(sight.blur + 0.125, F64(bearing))
-        (past_from, before_to) = (side >= F64(from), side <= F64(to))
-        is_between = if from <= to { past_from and before_to } else { past_from or before_to }
+        (past_from, before_to) = (side >= F64(from), side <= edge)
+        is_between = if F64(from) <= edge {
+          past_from and before_to
+        } else {
+          past_from or before_to
+        }
+
         expect not (is_between and height < obstacle.altitude)
       }
     }

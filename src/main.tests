@@ -10,7 +10,7 @@ import server/scenarios {
 import ./equatorial { degrees_between, mas_per_degree, separation }
 import ./frames { Site, altitude, azimuth }
 import ./helpers { Flyby, FlybyDraw, Thousandths, busiest_window, date, moment }
-import ./limits { Limits, Obstacle }
+import ./limits { Limits, Obstacle, has_width }
 import ./printed { Printed }
 import ./setup { Server }
 import ./sun_moon
@@ -307,9 +307,11 @@ data SetupDraw {
 
 // The sites are short of the polar circles, so that it always gets dark and light again.
 fn SetupDraw.setup(self) -> Setup {
+  // A setup can't have a wall with no width, so that becomes a thin pole.
+  (from, to) = (F64(@wall_from) * 0.36, F64(@wall_to) * 0.36)
   wall = Obstacle {
-    from_azimuth: F64(@wall_from) * 0.36,
-    to_azimuth: F64(@wall_to) * 0.36,
+    from_azimuth: from,
+    to_azimuth: if has_width(from, to) { to } else { to % 360.0 + 1e-6 },
     altitude: 50.0,
   }
 
