@@ -4,8 +4,8 @@ import tasks
 import time
 import vectors { Vec3, vec3 }
 import server/scenarios {
-  CommandResult, FakeResponse, PeerRequest, Peers, main_host, peer_address, read_file, run_command,
-  set_disk_fault, set_peer, start_command, wait, write_file,
+  CommandResult, FakeResponse, PeerRequest, Peers, main_host, move_clock, peer_address, read_file,
+  run_command, set_disk_fault, set_peer, start_command, wait, write_file,
 }
 import ./equatorial { degrees_between, mas_per_degree, separation }
 import ./frames { Site, altitude, azimuth }
@@ -25,10 +25,15 @@ const usual_flybys: Map<Text, Flyby> = Map.of_pairs([
   ("Southern", Flyby { ra: 100.0, dec: -70.0, minute: 0.0, minutes_to_45: 1e6 }),
 ])
 
+data Answer { status: Int, retry_after: Int? = none }
+
 // The flybys count their minutes from `epoch`.
 shared type FakeServer {
   flybys: Map<Text, Flyby> = usual_flybys,
   epoch: Moment = moment("2027-01-08T00:00:00Z"),
+  max_requests: Int = 3,
+  window: Duration = 1m,
+  script: List<Answer> = [],  // for the first requests, in order
   arrivals_ms: List<Int> = [],
   queries: List<Map<Text, Text>> = [],
 }
@@ -37,14 +42,19 @@ FakeServer is Peers {
   fn respond(edit self, request: PeerRequest) -> FakeResponse {
     @arrivals_ms.push(request.at.ms())
     @queries.push(request.query)
-    expect busiest_window(@arrivals_ms, 1m) <= 3
+    expect busiest_window(@arrivals_ms, @window) <= @max_requests
+
+    answer = @script.get(@arrivals_ms.size - 1) else Answer { status: 200 }
+    var headers = List<(Text, Text)>()
+    if answer.retry_after is some(seconds) { headers.push(("retry-after", "{seconds}")) }
+    if answer.status != 200 { return FakeResponse { status: answer.status, headers } }
 
     flyby = @flybys.get(request.query["target"]) else return FakeResponse { status: 404 }
     step = request.query["step"].to_int() else panic("the step is a number")
     count = request.query["count"].to_int() else panic("the count is a number")
     start = moment(request.query["start"])
     rows = List.filled_by(count, i => row(flyby, @epoch, start + 1s * step * i))
-    FakeResponse { body: json.object().raw_list("positions", rows).finish() }
+    FakeResponse { headers, body: json.object().raw_list("positions", rows).finish() }
   }
 }
 
@@ -550,5 +560,127 @@ test "nothing is sent if the history can't be saved" {
     expect run.stderr.count("can't save the history") == 1  // It doesn't go on trying.
     expect run.exit_code == 1 and run.stdout.contains("the history of requests couldn't be saved")
     expect Peers.arrivals_ms.is_empty()
+  })
+}
+
+// ## Long waits
+
+const refusing = "the server is refusing more requests"
+const used_up = "the server's limit is used up"
+
+// Writes a setup of targets that need one request each, and gives the server the same limit.
+fn set_limit(max_requests: Int, window_seconds: Int, targets: [Str], budget: Int = 8) {
+  Peers.max_requests = max_requests
+  Peers.window = 1s * window_seconds
+  Peers.flybys = Map.of(targets, name => (Text(name), usual_flybys["Slow"]))
+  limit = "{max_requests},\"window_seconds\":{window_seconds}"
+  write_file("setup.json", setup_file(targets, budget).replace(`3,"window_seconds":60`, limit))
+}
+
+// The story begins at 20:00:10 UTC on 2027-01-07.
+fn with_limit(max_requests: Int, window_seconds: Int, targets: [Str], story: fn()) {
+  with_setup([], 0, () => {
+    move_clock(moment("2027-01-07T20:00:10Z") - Clock.now())
+    set_limit(max_requests, window_seconds, targets)
+    story()
+  })
+}
+
+// Plans the night, and expects that to take this long, to within two seconds.
+fn plan_in(duration: Duration) -> CommandResult {
+  began = Clock.now()
+  run = plan()
+  expect duration - 2s < Clock.now() - began < duration + 2s
+  run
+}
+
+// Expects a plan whose unrefined spans are just these targets' whole nights.
+fn expect_stopped(run: CommandResult, targets: [Str], reason: Str, requests: Int) {
+  gaps = targets.map(name => "  02:05-13:01  {name}  {reason}\n").join("")
+  expect run.exit_code == 1
+  expect run.stdout.contains("left out of the schedule:\n{gaps}\nRequests: {requests} of ")
+}
+
+test "when a daily limit is used up, the plan so far is printed at once" {
+  with_limit(2, 86_400, ["A", "B", "C"], () => {
+    first = plan_in(0s)
+    expect_stopped(first, ["C"], used_up, 2)
+    expect Printed.read(first.stdout).windows.map(window => window.target) == ["A", "B"]
+    expect first.stdout.contains("Requests: 2 of 8")
+
+    second = plan_in(0s)
+    expect_stopped(second, ["A", "B", "C"], used_up, 0)
+    expect [first, second].all(run => run.stderr.count("2027-01-08 20:01 UTC") == 1)
+
+    // The requests that weren't sent took no room in the window.
+    wait(24h + 2s)
+    expect_stopped(plan_in(0s), ["C"], used_up, 2)
+  })
+}
+
+test "a limit whose window is an hour is waited for, and a longer one isn't" {
+  window = each(3600, 3601)
+  with_limit(2, window, ["A", "B", "C"], () => {
+    if window == 3600 {
+      expect plan_in(1h + 1s).exit_code == 0 and Peers.arrivals_ms.size == 3
+    } else {
+      expect_stopped(plan_in(0s), ["C"], used_up, 2)
+    }
+  })
+}
+
+test "a 429 without Retry-After under a daily limit stops the fetching at once" {
+  with_limit(9, 86_400, ["A", "B"], () => {
+    Peers.script = [Answer { status: 429 }]
+    first = plan_in(0s)
+    expect_stopped(first, ["A", "B"], refusing, 1)
+    expect first.stdout.contains("Requests: 1 of 8") and first.stderr.contains("2027-01-08 20:01")
+  })
+}
+
+test "a 429 without Retry-After under an hourly limit is waited for" {
+  with_limit(9, 3600, ["A"], () => {
+    Peers.script = [Answer { status: 429 }]
+    expect plan_in(1h + 1s).exit_code == 0
+  })
+}
+
+test "the reason is the server's wait if that has over an hour left, and the time allows for both" {
+  with_limit(1, 86_400, ["A"], () => {
+    (seconds, reason) = each((3600, used_up), (3601, refusing))
+    Peers.script = [Answer { status: 429, retry_after: seconds }]
+    run = plan_in(0s)
+    expect_stopped(run, ["A"], reason, 1)
+    expect run.stderr.contains("2027-01-08 20:01")
+  })
+}
+
+test "a run that needs no more requests isn't affected by a long wait" {
+  with_limit(2, 86_400, ["A", "B"], () => {
+    Peers.script = [Answer { status: 200 }, Answer { status: 200, retry_after: each(0, 7200) }]
+    run = plan_in(0s)
+    expect run.exit_code == 0 and run.stderr == ""
+  })
+}
+
+test "a spent budget is the reason before a long wait is, unless Retry-After gave that wait" {
+  with_limit(1, 86_400, [], () => {
+    set_limit(1, 86_400, ["A"], budget: 1)
+    (answer, reason) = each(
+      (Answer { status: 408 }, "the request budget ran out"),
+      (Answer { status: 429 }, "the request budget ran out"),
+      (Answer { status: 429, retry_after: 7200 }, refusing),
+    )
+    Peers.script = [answer]
+    expect_stopped(plan_in(0s), ["A"], reason, 1)
+  })
+}
+
+test "a history from the far future only uses up a daily limit for a day" {
+  with_limit(2, 86_400, ["A"], () => {
+    write_file(history_file(), json.object().put("arrivals", ["2090-01-01T00:00:00Z"; 9]).finish())
+    expect_stopped(plan_in(1m), ["A"], used_up, 0)
+    wait(24h + 2s)
+    expect plan_in(0s).exit_code == 0
   })
 }
