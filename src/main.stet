@@ -23,6 +23,9 @@ import ./tracks { Track }
 claim never uses network except [Ephemeris.positions]
 claim never uses network except [Pacer.get]
 
+// Nor can a wait go around the limit on its length, but for a reply or another run's turn.
+claim never uses Timer except [pacing.wait, web.Client.send, history.History.open]
+
 // Plans the night that begins on DATE, with positions from the server at EPHEMERIS_URL.
 data Options {
   setup: cli.File,               // a JSON file with the site, the limits and the targets

@@ -114,6 +114,9 @@ fn may_arrive_later(outcome: web.SendResult) -> Bool {
 }
 
 fn wait(duration: Duration) {
+  // No wait is longer than an hour, apart from the safety margins.
+  proved require duration <= 1h + 2s
+
   if duration <= 0s { return }
   if duration >= 2s {
     Log.line("waiting {duration.round_up(1s)} before the next request")
