@@ -11,9 +11,6 @@
 - **Should the next run obey a Retry-After too?** It doesn't. A run that's told to wait two hours
   stops, but one that's started straight after it sends a request. The wait could be saved with the
   history, and a wrong one would then block every run until it had passed.
-- **Is there a longest wait for the server's limit?** There's none, so with a window of a day, a
-  full window or a 429 without Retry-After holds the plan back until the night is over. It could
-  print the plan so far, as it does for a Retry-After of over an hour.
 - **Should the setup have a time zone?** It has none, so DATE goes by longitude. Where the calendar
   is a day ahead of that, as in Samoa and Tonga, the plan is for the night after the one meant.
 - **Is a server known by its address?** It is, so `localhost` and `127.0.0.1` have separate counts,
@@ -30,6 +27,8 @@
 4. A run never makes more requests than my budget, retries included.
 5. The server never receives more requests than its limit allows in any window, even if I run the
    planner again at once, or twice at the same time.
+6. The planner never begins a wait of over an hour, margin aside, for the server's limit or at the
+   server's asking. I get the plan so far instead.
 
 ## Other rules
 - The night is the longest unbroken darkness from noon to noon, by the site's mean solar time. If
@@ -51,7 +50,12 @@
   wait of one window. The next run doesn't know of either wait.
 - A redirect isn't followed, and counts as a rejected request.
 - All fetching stops, and the plan so far is printed, if a third try gets a 429 or can't connect, if
-  the server asks for a wait of over an hour, or if the history of requests can't be saved.
+  the next request would have to wait over an hour, or if the history of requests can't be saved.
+- The safety margin is a tenth of the window, up to 1 s, and 1 s more at most under a limit of over
+  4,096 requests. The hour is for each request, so a run may wait several times.
+- A spent budget is the reason given even if the next request would have had a long wait, unless a
+  Retry-After of over an hour came in that same run.
+- Standard error also says when the next request can be sent after a third try gets a 429.
 - A request with a 5xx or no answer may still be on its way, so 30 s pass before it's counted and
   the run goes on. One that arrives later than that could break the server's limit.
 - The limit is kept for one user of one machine, and for each host name and port as it's spelled.

@@ -53,6 +53,15 @@ demo/setup.json is an example. Angles are in degrees, and a field with no defaul
 The times of recent requests are kept in ~/.local/state/asteroid-planner (or under XDG_STATE_HOME
 or LOCALAPPDATA), so that the server's limit holds from one run to the next.
 
+## Waiting
+The planner waits up to an hour for the server's limit, or when the server asks it to. If the next
+request would have to wait longer, it stops fetching, prints the plan so far and exits with 1. The
+rest is reported as "the server is refusing more requests" if the server's own wait has over an hour
+left, and otherwise as "the server's limit is used up". The request that wasn't sent costs nothing,
+and standard error says when to try again, rounded up to the minute:
+
+    the next request can be sent at 2027-01-08 20:01 UTC
+
 ## The server
 The planner sends this to EPHEMERIS_URL, for `count` positions that are `step` seconds apart:
 

@@ -1,18 +1,16 @@
 // The ephemeris server's protocol, which README.md describes, and the run's budget of requests.
+import io
 import json { Json }
 import system
 import time { Timestamp }
 import web
 import ./equatorial { Position }
 import ./frames { Site }
-import ./pacing { Pacer }
+import ./pacing { LongWait, Pacer, max_wait }
 import ./tracks { Reason }
 
 const max_tries = 3
 const retry_delay: Duration = 1s
-
-// If the server asks for a longer wait, it's better to print the plan that there is.
-const max_pause: Duration = 1h
 
 // A target's position at `count` times, which are `step_seconds` apart.
 pub data Query { target: Text, start: Moment, step_seconds: Int, count: Int }
@@ -44,8 +42,14 @@ pub fn Ephemeris.positions(edit self, query: Query) -> List<Position> fails Reas
   for _ in 0..max_tries {
     if @requests_left == 0 { fail Reason.out_of_budget }
     outcome = @ask(query) catch e {
-      Log.line("can't save the history of requests: {e}")
-      fail @stop(:unrecorded)
+      fail @stop(match e {
+        LongWait(:asked_for) => :throttled
+        LongWait(:limit_used_up) => :limit_used_up
+        io.Error(problem) => {
+          Log.line("can't save the history of requests: {problem}")
+          :unrecorded
+        }
+      })
     }
 
     @requests_left -= 1
@@ -62,6 +66,11 @@ pub fn Ephemeris.positions(edit self, query: Query) -> List<Position> fails Reas
 
   if trouble is :unreachable | :throttled { fail @stop(trouble) }
   fail trouble
+}
+
+// Returns the earliest time that the server's limit, and any wait that it asked for, allow.
+pub fn Ephemeris.next_request_time(self) -> Moment {
+  Clock.now() + @pacer.time_until_turn(Clock.monotonic())
 }
 
 // Ends this run's turn at the server, by dropping the history and its lock.
@@ -100,18 +109,13 @@ table reason_for_status(status: u16) -> Reason {
   else             => :rejected
 }
 
-// Holds the next request back for as long as the server asks, whatever the reply's status. A 429
-// that doesn't say is given a whole window to clear.
+// The pacer counts the server's waits from the reply. This counts Retry-After from when the run
+// goes on, which is later after a 5xx, and adds a short delay to a retry that has none.
 fn Ephemeris.back_off(edit self, outcome: web.SendResult) {
-  if outcome is :response(response) and response.retry_after(Clock.now()) is some(asked) {
-    if asked > max_pause { @stopped_by = :throttled } else { @pacer.pause(asked) }
-    return
-  }
-
-  match reason_for(outcome) {
-    :throttled => @pacer.pause(@pacer.window_length())
-    :no_answer | :unreachable => @pacer.pause(retry_delay)
-    else => {}
+  if pacing.retry_after(outcome) is some(asked) {
+    if asked > max_wait { @stopped_by = :throttled } else { @pacer.pause(asked) }
+  } else if reason_for(outcome) is :no_answer | :unreachable {
+    @pacer.pause(retry_delay)
   }
 }
 

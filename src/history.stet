@@ -70,8 +70,11 @@ pub fn History.record(edit self, now: Moment, window: Duration) {
 }
 
 // Brings back to `now` any arrival that's later, as it is after the clock has been set back.
+// That's saved, or runs that stop without a request would each find it as recent as ever.
 pub fn History.limit_to(edit self, now: Moment) {
+  if @arrivals.all(arrival => arrival <= now) { return }
   for edit arrival in @arrivals { arrival = min(arrival, now) }
+  @save(@arrivals)
 }
 
 fn History.save(self, arrivals: [Moment]) { io.save(@file, json.encode(Saved { arrivals })) }

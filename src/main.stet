@@ -7,6 +7,7 @@ import client
 import error
 import io
 import settings
+import system
 import web
 import ./ephemeris { Ephemeris, Query }
 import ./history
@@ -79,6 +80,15 @@ fn plan_targets(edit server: Ephemeris, setup: Setup, night: Night) -> List<Targ
   List.filled_by(tracks.size, i => Target(setup.targets[i], tracks[i], night, setup.limits))
 }
 
+// If the server's wait or its limit left spans unrefined, says when to try again.
+fn report_next_request(server: Ephemeris, targets: [Target]) {
+  gaps = targets.flat_map(target => target.track.gaps())
+  if gaps.any(gap => gap.reason is :throttled | :limit_used_up) {
+    at = report.date_and_time(server.next_request_time().round_up(1m))
+    Log.line("the next request can be sent at {system.unquoted_line(at)} UTC")
+  }
+}
+
 fn run(setup: Setup, options: Options) -> u8 {
   // The plan is for the night, the targets and the limits that were asked for.
   claim before report.night_plan(night, _, _) {
@@ -130,6 +140,7 @@ fn run(setup: Setup, options: Options) -> u8 {
   var server = Ephemeris(pacer, setup.site, budget)
   targets = plan_targets(edit server, setup, night)
   request_count = budget - server.requests_left
+  report_next_request(server, targets)
   server.close()
 
   plan = report.night_plan(night, targets, options.row_minutes)

@@ -292,8 +292,8 @@ test "the first request is for the setup's site and step, over the whole night" 
 
 test "requests are paced by the setup's limit" {
   with_setup([], 0, () => {
-    _ = plan_with("Fast", `3,"window_seconds":60`, `1,"window_seconds":7200`)
-    expect (Peers.arrivals_ms[1] - Peers.arrivals_ms[0]) / 1000 == 7201
+    _ = plan_with("Fast", `3,"window_seconds":60`, `1,"window_seconds":3000`)
+    expect (Peers.arrivals_ms[1] - Peers.arrivals_ms[0]) / 1000 == 3001
   })
 }
 
@@ -626,6 +626,14 @@ test "a limit whose window is an hour is waited for, and a longer one isn't" {
     } else {
       expect_stopped(plan_in(0s), ["C"], used_up, 2)
     }
+  })
+}
+
+test "an hourly limit is waited for even if it's too large to count request by request" {
+  with_limit(5000, 3600, ["A"], () => {
+    arrivals = List.filled(5000, time.format(Clock.now()))
+    write_file(history_file(), json.object().put("arrivals", arrivals).finish())
+    expect plan_in(1h + 1s).exit_code == 0
   })
 }
 

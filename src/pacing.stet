@@ -3,6 +3,7 @@
 // A server counts a request when it arrives, and any request may be held up on the way. So each one
 // is counted here from the last moment at which it could have arrived, and not from when it left.
 // That's why this uses a Window, and not a Limiter or a Client's `max_rate`.
+import io
 import rate_limit { WindowLimit, micros_of }
 import tasks
 import web
@@ -12,6 +13,18 @@ import ./tally { Tally }
 pub type RequestCount = Int where 1 <= it <= 0x7fff_ffff
 
 pub data RateLimit { max_requests: RequestCount, window: Duration } where 1s <= window <= 365 * 24h
+
+// This allows for a server whose clock ticks coarsely, or runs a little slow.
+fn RateLimit.margin(self) -> Duration { min(@window / 10, 1s) }
+
+// In place of a longer wait, it's better to print the plan that there is.
+pub const max_wait: Duration = 1h
+
+// Why the next request would have to wait longer than that.
+pub type LongWait = asked_for | limit_used_up
+
+// Under a larger limit, requests are counted in groups, which adds up to 0.9 s to an hour's wait.
+const exactly_counted = 4096
 
 const timeout: Duration = 20s
 
@@ -23,8 +36,10 @@ const max_journey: Duration = 10s + timeout + max_lateness
 
 pub type Pacer {
   site: web.Site,
+  limit: RateLimit,
   history: History,
   tally: Tally,
+  asked_until: MonotonicTime = MonotonicTime.distant_past(),  // the server's wait, with no margin
   paused_until: MonotonicTime = MonotonicTime.distant_past(),
 }
 
@@ -42,17 +57,14 @@ pub fn Pacer.open(site: web.Site, limit: RateLimit, folder: Path) -> Pacer {
   if history.arrivals.last() is some(latest) { wait(min(latest - Clock.now(), max_journey)) }
   now = Clock.now()
   monotonic_now = Clock.monotonic()
-  history.limit_to(now)
+  history.limit_to(now) catch e { report_unsaved(e) }
   ages = history.arrivals.last_items(limit.max_requests).map(arrival => now - arrival)
 
-  // This allows for a server whose clock ticks coarsely, or runs a little slow.
-  margin = min(limit.window / 10, 1s)
-  var tally = Tally(WindowLimit { n: limit.max_requests, per: limit.window + margin, exact: 4096 })
+  per = limit.window + limit.margin()
+  var tally = Tally(WindowLimit { n: limit.max_requests, per, exact: exactly_counted })
   for age in ages { tally.count(monotonic_now - age) }
-  Pacer { site, history, tally }
+  Pacer { site, limit, history, tally }
 }
-
-pub fn Pacer.window_length(self) -> Duration { @tally.limit.per }
 
 // Holds the next request back for at least this long.
 pub fn Pacer.pause(edit self, duration: Duration) {
@@ -61,8 +73,33 @@ pub fn Pacer.pause(edit self, duration: Duration) {
   @paused_until = max(@paused_until, Clock.monotonic() + duration)
 }
 
-// Waits for a turn, and then sends one GET. If it can't save that it's about to, it fails and
-// sends nothing.
+// Holds the next request back for as long as the server asked, and then for `margin`.
+fn Pacer.obey(edit self, asked: Duration, margin: Duration) {
+  claim identical(@tally, old @tally)
+
+  @asked_until = Clock.monotonic() + asked
+  @pause(asked + margin)
+}
+
+pub fn Pacer.time_until_turn(self, now: MonotonicTime) -> Duration {
+  max(@paused_until - now, @tally.time_until_room(now))
+}
+
+// Waits until a request may be sent, or fails at once if that's over an hour off, margins aside.
+fn Pacer.wait_for_turn(self) fails LongWait {
+  grouping: Duration = if @limit.max_requests > exactly_counted { 1s } else { 0s }
+  loop {
+    now = Clock.monotonic()
+    if now >= @paused_until and @tally.has_room(now) { return }
+    if @asked_until - now > max_wait { fail LongWait.asked_for }
+    delay = @time_until_turn(now)
+    if delay > max_wait + @limit.margin() + grouping { fail LongWait.limit_used_up }
+    wait(delay)
+  }
+}
+
+// Waits for a turn, and then sends one GET. If the turn is too far off, or it can't save that it's
+// about to send, it fails and sends nothing.
 pub fn Pacer.get(edit self, path: Url) -> web.SendResult {
   claim web.Http.send.calls.size <= 1
   claim before web.Client.send(_, _, _) { last Tally.has_room returned true }
@@ -90,22 +127,32 @@ pub fn Pacer.get(edit self, path: Url) -> web.SendResult {
     any Tally.count(_, at) returned _ { @tally.counted == old @tally.counted + [micros_of(at)] }
   }
 
-  wait(@paused_until - Clock.monotonic())
-  while not @tally.has_room(Clock.monotonic()) { wait(@tally.time_until_room(Clock.monotonic())) }
+  @wait_for_turn()
   @history.reserve(Clock.now() + max_journey)
 
   // `truncate_body` keeps a refusal's Retry-After when its body breaks off.
   request = web.Request { headers: [("connection", "close")], timeout, truncate_body: true }
   outcome = web.Client { site: @site }.send(path, request)
+  if retry_after(outcome) is some(asked) {
+    @obey(asked, 0s)
+  } else if outcome.status() == 429 {
+    @obey(@limit.window, @limit.margin())
+  }
+
   if may_arrive_later(outcome) { wait(max_lateness) }
 
   @tally.count(Clock.monotonic())
-  @history.record(Clock.now(), @window_length()) catch e {
-    // The reservation stands, and only makes a later run wait longer.
-    Log.line("can't update the history of requests: {e}")
-  }
 
+  // If this fails, the reservation stands, and only makes a later run wait longer.
+  @history.record(Clock.now(), @tally.limit.per) catch e { report_unsaved(e) }
   outcome
+}
+
+fn report_unsaved(problem: io.Error) { Log.line("can't update the history of requests: {problem}") }
+
+pub fn retry_after(outcome: web.SendResult) -> Duration? {
+  :response(response) = outcome else return none
+  response.retry_after(Clock.now())
 }
 
 // A 5xx may come from a gateway that has yet to pass the request on.

@@ -31,7 +31,7 @@ fn arrivals(fates: [Fate], before_each: concurrent fn(edit Pacer) = no_pause) ->
       if test_peers.read_http_message(edit received) is none { return [] }
       (delay_ms, steps): (Int, List<Step>) = match fates[counted.size] {
         :answered(ms) => (ms, response_steps(ms, 200, ""))
-        :refused => (0, response_steps(0, 429, ""))
+        :refused => (0, response_steps(0, 403, ""))
         :late_after_error(ms) => (ms, response_steps(0, 502, ""))
         :dropped => (30_000, [Step { action: :reset }])
         :stalled => (50_000, [])

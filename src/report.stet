@@ -80,7 +80,7 @@ fn clock_time(at: Moment) -> Text {
   "{clock.hour.zero_pad(2)}:{clock.minute.zero_pad(2)}"
 }
 
-fn date_and_time(at: Moment) -> Text { "{time.date(at)} {clock_time(at)}" }
+pub fn date_and_time(at: Moment) -> Text { "{time.date(at)} {clock_time(at)}" }
 
 fn period(night: Night, interval: Interval) -> Text {
   "{clock_time(night.time_of(interval.start))}-{clock_time(night.time_of(interval.end))}"

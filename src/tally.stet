@@ -37,7 +37,7 @@ pub fn Tally.has_room(self, now: MonotonicTime) -> Bool {
 }
 
 pub fn Tally.time_until_room(self, now: MonotonicTime) -> Duration {
-  @window.time_until_refill(@limit, now)
+  if @has_room(now) { 0s } else { @window.time_until_refill(@limit, now) }
 }
 
 // Counts a request that there was room for.

@@ -9,6 +9,7 @@ test "there's room exactly when a plain list of the requests has it" (n: Count, 
     recent = sent.filter(at => now - at < 10s)
     expect tally.has_room(now) == (recent.size < n)
     if recent.size < n {
+      expect tally.time_until_room(now) == 0s
       tally.count(now)
       sent.push(now)
     } else {

@@ -13,6 +13,7 @@ pub table Reason | message: Str {
   no_answer      | "the server failed to answer"
   unreachable    | "the server couldn't be reached"
   throttled      | "the server is refusing more requests"
+  limit_used_up  | "the server's limit is used up"
   unrecorded     | "the history of requests couldn't be saved"
 }
 
