@@ -643,6 +643,7 @@ test "a 429 without Retry-After under a daily limit stops the fetching at once" 
     first = plan_in(0s)
     expect_stopped(first, ["A", "B"], refusing, 1)
     expect first.stdout.contains("Requests: 1 of 8") and first.stderr.contains("2027-01-08 20:01")
+    expect_stopped(plan_in(0s), ["A", "B"], refusing, 0)
   })
 }
 
@@ -689,6 +690,83 @@ test "a history from the far future only uses up a daily limit for a day" {
     write_file(history_file(), json.object().put("arrivals", ["2090-01-01T00:00:00Z"; 9]).finish())
     expect_stopped(plan_in(1m), ["A"], used_up, 0)
     wait(24h + 2s)
+    expect plan_in(0s).exit_code == 0
+  })
+}
+
+// ## A wait that the server asked an earlier run for
+
+test "a later run stops while the wait has over an hour left, and then waits it out" {
+  with_limit(9, 1, ["A"], () => {
+    Peers.script = [Answer { status: 429, retry_after: 7200 }]
+    first = plan_in(0s)
+    expect_stopped(first, ["A"], refusing, 1)
+
+    second = plan_in(0s)
+    expect_stopped(second, ["A"], refusing, 0)
+    expect second.stdout.contains("Requests: 0 of 8") and Peers.arrivals_ms.size == 1
+    expect [first, second].all(run => run.stderr.contains("2027-01-07 22:01"))
+
+    wait(90m)
+    expect plan_in(30m).exit_code == 0 and Peers.arrivals_ms.size == 2
+  })
+}
+
+test "a wait is forgotten 24 hours after it was asked for" {
+  (window, answer) = each(
+    (1, Answer { status: 429, retry_after: 31_536_000 }),
+    (1, Answer { status: 429, retry_after: Int.max_value() }),
+    (7 * 86_400, Answer { status: 429 }),
+  )
+  with_limit(9, window, ["A"], () => {
+    Peers.script = [answer]
+    expect plan_in(0s).stderr.contains("2027-01-08 20:01")
+
+    wait(22h)
+    second = plan_in(0s)
+    expect_stopped(second, ["A"], refusing, 0)
+    expect second.stderr.contains("2027-01-08 20:01")
+
+    wait(3h)
+    expect plan_in(0s).exit_code == 0
+  })
+}
+
+test "a wait binds the next run even if the one that was told is killed" {
+  // After a 503, the kill comes before the request has been counted.
+  answer = each(
+    Answer { status: 429, retry_after: 600 },
+    Answer { status: 503, retry_after: 600 },
+    Answer { status: 429 },
+  )
+  with_limit(9, 600, ["A"], () => {
+    Peers.script = [answer]
+    killed = start_command("setup.json 2027-01-07")
+    wait(10s)
+    killed.signal(:kill)
+
+    expect plan().exit_code == 0
+    expect (Peers.arrivals_ms[1] - Peers.arrivals_ms[0]) / 1000
+      == if answer.retry_after is none { 601 } else { 600 }
+  })
+}
+
+test "a wait that came with a run's last reply binds the next run, but only for that server" {
+  with_limit(9, 1, ["A"], () => {
+    Peers.script = [Answer { status: 200, retry_after: 7200 }]
+    expect plan_in(0s).exit_code == 0
+    expect_stopped(plan_in(0s), ["A"], refusing, 0)
+    expect run_command("EPHEMERIS_URL={peer_address("other")} setup.json 2027-01-07").exit_code == 0
+  })
+}
+
+test "a wait isn't made to last for good by a clock that's set back" {
+  with_limit(9, 1, ["A"], () => {
+    Peers.script = [Answer { status: 429, retry_after: 7200 }]
+    expect_stopped(plan_in(0s), ["A"], refusing, 1)
+    move_clock(-365 * 24h)
+    expect_stopped(plan_in(1m), ["A"], refusing, 0)
+    wait(2h)
     expect plan_in(0s).exit_code == 0
   })
 }
