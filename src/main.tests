@@ -4,8 +4,8 @@ import tasks
 import time
 import vectors { Vec3, vec3 }
 import server/scenarios {
-  CommandResult, FakeResponse, PeerRequest, Peers, main_host, move_clock, peer_address, read_file,
-  run_command, set_disk_fault, set_peer, start_command, wait, write_file,
+  CommandResult, FakeResponse, HostProcess, PeerRequest, Peers, main_host, move_clock, peer_address,
+  read_file, run_command, set_disk_fault, set_peer, start_command, wait, write_file,
 }
 import ./equatorial { degrees_between, mas_per_degree, separation }
 import ./frames { Site, altitude, azimuth }
@@ -27,6 +27,10 @@ const usual_flybys: Map<Text, Flyby> = Map.of_pairs([
 
 data Answer { status: Int, retry_after: Int? = none }
 
+fn Answer.asked_wait(self, window: Duration) -> Duration {
+  if @retry_after is some(seconds) { 1s * seconds } else if @status == 429 { window } else { 0s }
+}
+
 // The flybys count their minutes from `epoch`.
 shared type FakeServer {
   flybys: Map<Text, Flyby> = usual_flybys,
@@ -34,6 +38,7 @@ shared type FakeServer {
   max_requests: Int = 3,
   window: Duration = 1m,
   script: List<Answer> = [],  // for the first requests, in order
+  asked_until: Moment = Moment.epoch(),
   arrivals_ms: List<Int> = [],
   queries: List<Map<Text, Text>> = [],
 }
@@ -45,6 +50,11 @@ FakeServer is Peers {
     expect busiest_window(@arrivals_ms, @window) <= @max_requests
 
     answer = @script.get(@arrivals_ms.size - 1) else Answer { status: 200 }
+    if request.peer == "ephemeris" {
+      expect request.at >= @asked_until
+      @asked_until = request.at + min(answer.asked_wait(@window), 24h)
+    }
+
     var headers = List<(Text, Text)>()
     if answer.retry_after is some(seconds) { headers.push(("retry-after", "{seconds}")) }
     if answer.status != 200 { return FakeResponse { status: answer.status, headers } }
@@ -56,6 +66,12 @@ FakeServer is Peers {
     rows = List.filled_by(count, i => row(flyby, @epoch, start + 1s * step * i))
     FakeResponse { headers, body: json.object().raw_list("positions", rows).finish() }
   }
+}
+
+// Returns the first time at which one more request would keep to the wait and the limit.
+fn FakeServer.allowed_from(self) -> Moment {
+  oldest = @arrivals_ms.get(@arrivals_ms.size - @max_requests) else return @asked_until
+  max(@asked_until, Moment.from_ms(oldest) + @window)
 }
 
 fn row(flyby: Flyby, epoch: Moment, at: Moment) -> Text {
@@ -765,8 +781,80 @@ test "a wait isn't made to last for good by a clock that's set back" {
     Peers.script = [Answer { status: 429, retry_after: 7200 }]
     expect_stopped(plan_in(0s), ["A"], refusing, 1)
     move_clock(-365 * 24h)
+    Peers.asked_until -= 365 * 24h  // The fake server reads the same clock.
     expect_stopped(plan_in(1m), ["A"], refusing, 0)
     wait(2h)
     expect plan_in(0s).exit_code == 0
+  })
+}
+
+test "runs at the same time all obey a wait that one of them was told" {
+  with_limit(9, 1, ["A"], () => {
+    Peers.script = [Answer { status: 429, retry_after: 7200 }]
+    runs = simulate(only: [], () => tasks.map_index(3, _ => plan()))
+    expect runs.all(run => run.exit_code == 1) and Peers.arrivals_ms.size == 1
+  })
+}
+
+// ## Generated series of runs. The fake server checks its waits and its limit at every request.
+
+table Length   | seconds: Int {
+  second       | 1
+  minute       | 60
+  half_hour    | 1800
+  hour         | 3600
+  over_an_hour | 3700
+  day          | 86_400
+  week         | 604_800
+}
+
+table Status  | code: Int {
+  ok          | 200
+  forbidden   | 403
+  too_many    | 429
+  unavailable | 503
+}
+
+type Few = Int where 1 <= it <= 4
+data AnswerDraw { status: Status, retry_after: Length? }
+data RunDraw { idle: Length, is_killed: Bool }
+
+// Lets a run go on until it ends, or kills it in its first wait. It's never killed just as a reply
+// comes, since it hasn't been told until it has read that.
+fn finish(run: HostProcess, is_killed: Bool) {
+  while run.wait_for_exit(if is_killed { 5s } else { 24h }) is none {
+    expect is_killed
+    if Peers.arrivals_ms.all(ms => Clock.now().ms() - ms > 1000) { return run.signal(:kill) }
+  }
+}
+
+test "whatever the replies and kills, every wait is obeyed, and none of over an hour is begun" (
+  max_requests: Few,
+  window: Length,
+  answers: [AnswerDraw; 4],
+  runs: [RunDraw; 4],
+) {
+  with_limit(max_requests, window.seconds, ["A", "B"], () => {
+    Peers.script = answers.map(answer => Answer {
+      status: answer.status.code,
+      retry_after: answer.retry_after?.seconds,
+    })
+
+    for draw in runs {
+      wait(1s * draw.idle.seconds)
+      (began, earlier) = (Clock.now().ms(), Peers.arrivals_ms.size)
+      run = start_command("setup.json 2027-01-07")
+      finish(run, draw.is_killed)
+
+      // A 5xx, or a killed run's last request, adds up to a minute.
+      events = [began] + Peers.arrivals_ms[earlier..] + [Clock.now().ms()]
+      for i in 1..events.size { expect 1ms * (events[i] - events[i - 1]) < 1h + 62s }
+
+      if run.stdout().contains(used_up) { expect Peers.allowed_from() - Clock.now() > 1h - 62s }
+      if run.stderr().cut_text("can be sent at ") is (_, some(rest)) {
+        told = moment("{rest[..10]}T{rest[11..16]}:00Z")
+        expect 0s <= told - max(Peers.allowed_from(), Clock.now() - 1s) < 1m + 62s
+      }
+    }
   })
 }
