@@ -8,9 +8,6 @@
 - **Is the request budget the same as the server's limit?** They're taken as two things. The limit
   is so many requests in any window, and the planner waits for it. The budget is a total for one
   run, and the planner stops at it.
-- **Should the next run obey a Retry-After too?** It doesn't. A run that's told to wait two hours
-  stops, but one that's started straight after it sends a request. The wait could be saved with the
-  history, and a wrong one would then block every run until it had passed.
 - **Should the setup have a time zone?** It has none, so DATE goes by longitude. Where the calendar
   is a day ahead of that, as in Samoa and Tonga, the plan is for the night after the one meant.
 - **Is a server known by its address?** It is, so `localhost` and `127.0.0.1` have separate counts,
@@ -29,6 +26,8 @@
    planner again at once, or twice at the same time.
 6. The planner never begins a wait of over an hour, margin aside, for the server's limit or at the
    server's asking. I get the plan so far instead.
+7. The server gets no request while a wait that it asked for in the last 24 hours is still running,
+   however often I run the planner.
 
 ## Other rules
 - The night is the longest unbroken darkness from noon to noon, by the site's mean solar time. If
@@ -46,8 +45,11 @@
   other failure isn't retried. Either way its span is reported as unrefined, and the run goes on.
 - A reply that breaks off counts as no answer. If it gave no length, it's taken for a wrong reply,
   and isn't retried.
-- Retry-After is obeyed on any reply, for the rest of the run, and a 429 without it is followed by a
-  wait of one window. The next run doesn't know of either wait.
+- The wait after a 429 without Retry-After is one window of the run that was told, with the margin.
+  After a 5xx, the run that was told begins its Retry-After once the 30 s below have passed.
+- A wait is saved as soon as its reply has been read. Later runs don't know of it if the run is
+  killed before then, or if the history can't be saved, which standard error reports.
+- If the clock is set back to before a request or a wait, that counts from the next run's start.
 - A redirect isn't followed, and counts as a rejected request.
 - All fetching stops, and the plan so far is printed, if a third try gets a 429 or can't connect, if
   the next request would have to wait over an hour, or if the history of requests can't be saved.
@@ -60,8 +62,8 @@
   the run goes on. One that arrives later than that could break the server's limit.
 - The limit is kept for one user of one machine, and for each host name and port as it's spelled.
   Runs that use the same server take turns, and a turn ends before the plan is printed. Requests by
-  others aren't known, and a clock that's set forward makes earlier runs' requests look older than
-  they are.
+  others aren't known, and a clock that's set forward makes earlier runs' requests and waits look
+  older than they are.
 - The newest 10,000 requests are remembered, and any others that are in the last run's window. So
   only a limit of over 10,000, after a run with a shorter window, may not count them all.
 - A damaged or unreadable history stops the run before any request.

@@ -50,8 +50,9 @@ demo/setup.json is an example. Angles are in degrees, and a field with no defaul
 | `step_minutes` | The length of a coarse span | 60 |
 | `tolerance_arcsec` | How far off the interpolation a midpoint may be | 10 |
 
-The times of recent requests are kept in ~/.local/state/asteroid-planner (or under XDG_STATE_HOME
-or LOCALAPPDATA), so that the server's limit holds from one run to the next.
+The times of recent requests, and any wait that the server asked for, are kept in
+~/.local/state/asteroid-planner (or under XDG_STATE_HOME or LOCALAPPDATA), so that both hold from
+one run to the next.
 
 ## Waiting
 The planner waits up to an hour for the server's limit, or when the server asks it to. If the next
@@ -61,6 +62,10 @@ left, and otherwise as "the server's limit is used up". The request that wasn't 
 and standard error says when to try again, rounded up to the minute:
 
     the next request can be sent at 2027-01-08 20:01 UTC
+
+The server asks for a wait by Retry-After on any reply, or by a 429 without it, which means one
+window. That binds later runs too, even if the run that was told is killed while it waits. A wait is
+forgotten 24 hours after it was asked for, so that a wrong one can't lock you out for good.
 
 ## The server
 The planner sends this to EPHEMERIS_URL, for `count` positions that are `step` seconds apart:

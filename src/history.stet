@@ -1,5 +1,5 @@
-// When a server got this user's recent requests. It's kept on disk because the server's window
-// doesn't start again when the planner does.
+// When a server got this user's recent requests, and any wait that it asked for. They're kept on
+// disk because the server's window and its wait don't end when the planner does.
 import io
 import json { Json }
 import settings
@@ -8,7 +8,15 @@ import settings
 // longer window than the one that made them.
 const always_kept = 10_000
 
-data Saved { arrivals: List<Moment> }
+// A wait is forgotten this long after it was asked for, so that a wrong one can't last for good.
+pub const wait_kept_for: Duration = 24h
+
+// `needs_margin` is for a wait that the server's window has to clear in.
+pub data AskedWait { asked_at: Moment, until: Moment, needs_margin: Bool }
+
+pub fn AskedWait.end(self) -> Moment { min(@until, @asked_at + wait_kept_for) }
+
+data Saved { arrivals: List<Moment>, wait: AskedWait? = none }
 Saved is Json { is_saved = true }
 
 pub data Damaged { file: Text }
@@ -20,7 +28,12 @@ pub Damaged is Shown {
 }
 
 // Only one run at a time has a server's History. `arrivals` is oldest first.
-pub type History { file: Path, lock: io.Lock, pub readonly arrivals: List<Moment> }
+pub type History {
+  file: Path,
+  lock: io.Lock,
+  pub readonly arrivals: List<Moment>,
+  pub wait: AskedWait? = none,  // from the latest reply, and part of every save
+}
 
 pub fn state_folder() -> Path {
   settings.path("XDG_STATE_HOME/asteroid-planner")
@@ -39,7 +52,7 @@ pub fn History.open(folder: Path, server: Str) -> History {
   }
 
   saved = json.decode_saved<Saved>(contents) catch _ { fail Damaged { file: "{file}" } }
-  History { file, lock, arrivals: saved.arrivals.sorted() }
+  History { file, lock, arrivals: saved.arrivals.sorted(), wait: saved.wait }
 }
 
 // Saves a request that's about to be sent, as though it will arrive at `latest`. That stands if the
@@ -69,12 +82,20 @@ pub fn History.record(edit self, now: Moment, window: Duration) {
   @save(@arrivals)
 }
 
-// Brings back to `now` any arrival that's later, as it is after the clock has been set back.
-// That's saved, or runs that stop without a request would each find it as recent as ever.
+// Brings back to `now` any arrival or start of a wait that's later, as it is after the clock has
+// been set back. That's saved, or runs that stop without a request would each find it as recent as
+// ever.
 pub fn History.limit_to(edit self, now: Moment) {
-  if @arrivals.all(arrival => arrival <= now) { return }
+  var has_changed = @arrivals.any(arrival => arrival > now)
   for edit arrival in @arrivals { arrival = min(arrival, now) }
-  @save(@arrivals)
+  if @wait is some(wait) and wait.asked_at > now {
+    @wait = AskedWait { ..wait, asked_at: now, until: now + (wait.until - wait.asked_at) }
+    has_changed = true
+  }
+
+  if has_changed { @save(@arrivals) }
 }
 
-fn History.save(self, arrivals: [Moment]) { io.save(@file, json.encode(Saved { arrivals })) }
+fn History.save(self, arrivals: [Moment]) {
+  io.save(@file, json.encode(Saved { arrivals, wait: @wait }))
+}

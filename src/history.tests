@@ -53,3 +53,32 @@ test "a history that's cut short or has another shape is damaged" {
   )
   expect saved() fails Damaged { .. }
 }
+
+test "a history from before waits were saved still opens, with its requests" {
+  io.make_folders("state")
+  io.save("state/server.json", `{"arrivals":["2027-01-08T00:00:00.000Z"]}`)
+  history = History.open("state", "server")
+  expect history.arrivals == [at(0)] and history.wait is none
+}
+
+fn save_wait(wait: AskedWait) {
+  var history = History.open("state", "server")
+  history.wait = wait
+  history.reserve(at(30))
+}
+
+test "a wait is read back exactly, and is kept by later saves" (needs_margin: Bool) {
+  wait = AskedWait { asked_at: at(0) + 1us, until: at(7200) + 999us, needs_margin }
+  save_wait(wait)
+  record_all([40])
+  expect History.open("state", "server").wait == wait
+}
+
+test "a wait that begins in the future is saved as beginning now" {
+  save_wait(AskedWait { asked_at: at(1000), until: at(1600), needs_margin: false })
+  var history = History.open("state", "server")
+  history.limit_to(at(100))
+  _ = take history
+  expect History.open("state", "server").wait
+    == AskedWait { asked_at: at(100), until: at(700), needs_margin: false }
+}

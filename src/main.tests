@@ -767,6 +767,16 @@ test "a wait binds the next run even if the one that was told is killed" {
   })
 }
 
+test "a request is still counted if its run is killed after saving the wait" {
+  with_limit(1, 600, ["A"], () => {
+    Peers.script = [Answer { status: 503, retry_after: 1 }]
+    killed = start_command("setup.json 2027-01-07")
+    wait(10s)
+    killed.signal(:kill)
+    expect plan().exit_code == 0 and (Peers.arrivals_ms[1] - Peers.arrivals_ms[0]) / 1000 == 631
+  })
+}
+
 test "a wait that came with a run's last reply binds the next run, but only for that server" {
   with_limit(9, 1, ["A"], () => {
     Peers.script = [Answer { status: 200, retry_after: 7200 }]

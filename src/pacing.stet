@@ -7,7 +7,7 @@ import io
 import rate_limit { WindowLimit, micros_of }
 import tasks
 import web
-import ./history { History }
+import ./history { AskedWait, History, wait_kept_for }
 import ./tally { Tally }
 
 pub type RequestCount = Int where 1 <= it <= 0x7fff_ffff
@@ -43,8 +43,8 @@ pub type Pacer {
   paused_until: MonotonicTime = MonotonicTime.distant_past(),
 }
 
-// Waits for any other run that's using the server, and carries on the count from the history in
-// `folder`.
+// Waits for any other run that's using the server, and carries on the count and the server's wait
+// from the history in `folder`.
 pub fn Pacer.open(site: web.Site, limit: RateLimit, folder: Path) -> Pacer {
   claim if succeeds {
     result.tally.limit.n == limit.max_requests and result.tally.limit.per > limit.window
@@ -63,7 +63,9 @@ pub fn Pacer.open(site: web.Site, limit: RateLimit, folder: Path) -> Pacer {
   per = limit.window + limit.margin()
   var tally = Tally(WindowLimit { n: limit.max_requests, per, exact: exactly_counted })
   for age in ages { tally.count(monotonic_now - age) }
-  Pacer { site, limit, history, tally }
+  var pacer = Pacer { site, limit, history, tally }
+  if pacer.history.wait is some(asked) { pacer.obey(asked) }
+  pacer
 }
 
 // Holds the next request back for at least this long.
@@ -73,12 +75,13 @@ pub fn Pacer.pause(edit self, duration: Duration) {
   @paused_until = max(@paused_until, Clock.monotonic() + duration)
 }
 
-// Holds the next request back for as long as the server asked, and then for `margin`.
-fn Pacer.obey(edit self, asked: Duration, margin: Duration) {
+// Holds the next request back for what's left of the server's wait.
+fn Pacer.obey(edit self, asked: AskedWait) {
   claim identical(@tally, old @tally)
 
-  @asked_until = Clock.monotonic() + asked
-  @pause(asked + margin)
+  left = asked.end() - Clock.now()
+  @asked_until = Clock.monotonic() + left
+  @pause(if asked.needs_margin { left + @limit.margin() } else { left })
 }
 
 pub fn Pacer.time_until_turn(self, now: MonotonicTime) -> Duration {
@@ -133,10 +136,12 @@ pub fn Pacer.get(edit self, path: Url) -> web.SendResult {
   // `truncate_body` keeps a refusal's Retry-After when its body breaks off.
   request = web.Request { headers: [("connection", "close")], timeout, truncate_body: true }
   outcome = web.Client { site: @site }.send(path, request)
-  if retry_after(outcome) is some(asked) {
-    @obey(asked, 0s)
-  } else if outcome.status() == 429 {
-    @obey(@limit.window, @limit.margin())
+  @history.wait = asked_wait(outcome, @limit.window)
+  if @history.wait is some(asked) {
+    @obey(asked)
+
+    // This saves the wait at once, since the run may be killed before it records the request.
+    @history.reserve(Clock.now() + max_lateness) catch e { report_unsaved(e) }
   }
 
   if may_arrive_later(outcome) { wait(max_lateness) }
@@ -152,7 +157,15 @@ fn report_unsaved(problem: io.Error) { Log.line("can't update the history of req
 
 pub fn retry_after(outcome: web.SendResult) -> Duration? {
   :response(response) = outcome else return none
-  response.retry_after(Clock.now())
+  response.retry_after(Clock.now(), limit: wait_kept_for)
+}
+
+// Any reply may ask for a wait. A 429 that doesn't say how long is given a whole window to clear.
+fn asked_wait(outcome: web.SendResult, window: Duration) -> AskedWait? {
+  length = retry_after(outcome)
+  if length is none and outcome.status() != 429 { return none }
+  now = Clock.now()
+  AskedWait { asked_at: now, until: now + (length else window), needs_margin: length is none }
 }
 
 // A 5xx may come from a gateway that has yet to pass the request on.
