@@ -80,6 +80,12 @@ test "Retry-After is obeyed even if the rest of the refusal breaks off" {
   expect run.answers == [both_rows()] and run.seconds[1] >= 600
 }
 
+test "Retry-After is obeyed even if the positions after it break off" {
+  head = "HTTP/1.1 200 OK\r\nretry-after: 600\r\ncontent-length: 99\r\n\r\n\{"
+  run = session([[test_peers.send(0, head), Step { action: :close }], reply(200, two_rows)])
+  expect run.answers == [both_rows()] and run.seconds == [0, 600]
+}
+
 test "Retry-After is obeyed for up to an hour" {
   expect session([refusal(3600), reply(200, two_rows)]).seconds == [0, 3600]
 }
