@@ -27,8 +27,8 @@ const usual_flybys: Map<Text, Flyby> = Map.of_pairs([
 
 data Answer { status: Int, retry_after: Int? = none }
 
-fn Answer.asked_wait(self, window: Duration) -> Duration {
-  if @retry_after is some(seconds) { 1s * seconds } else if @status == 429 { window } else { 0s }
+fn Answer.asked_wait(self, window: Duration) -> Duration? {
+  if @retry_after is some(seconds) { 1s * seconds } else if @status == 429 { window } else { none }
 }
 
 // The flybys count their minutes from `epoch`.
@@ -52,7 +52,7 @@ FakeServer is Peers {
     answer = @script.get(@arrivals_ms.size - 1) else Answer { status: 200 }
     if request.peer == "ephemeris" {
       expect request.at >= @asked_until
-      @asked_until = request.at + min(answer.asked_wait(@window), 24h)
+      if answer.asked_wait(@window) is some(asked) { @asked_until = request.at + min(asked, 24h) }
     }
 
     var headers = List<(Text, Text)>()
