@@ -115,6 +115,24 @@ test "whatever the status, no request is sent sooner than Retry-After says" (
   }
 }
 
+// What follows a reply's Retry-After. The last is never finished, and its connection stays open.
+table BrokenBody | rest: Str                                   | closes: Bool {
+  short          | "content-length: 99\r\n\r\nabc"             | true
+  bad_chunks     | "transfer-encoding: chunked\r\n\r\nxyz\r\n" | true
+  too_large      | "content-length: 99999999\r\n\r\nabc"       | true
+  stalled        | "content-length: 99\r\n\r\nabc"             | false
+}
+
+test "however the body fails, no request is sent sooner than Retry-After says" (drawn: Status) {
+  (status, body) = (each(drawn, 200, 429), each(BrokenBody.all))
+  if status is 300..=399 { return }  // The client gives no headers for a redirect that breaks off.
+  start = "HTTP/1.1 {status} X\r\nretry-after: 600\r\n{body.rest}"
+  var broken: List<Step> = [test_peers.send(0, start)]
+  if body.closes { broken.push(Step { action: :close }) }
+  run = session([broken, reply(200, two_rows)], queries: 2, budget: 2)
+  expect 600 <= run.seconds[1] <= 650
+}
+
 test "an error is retried after a second, once it can no longer be on its way" {
   (status, delay) = each((408, 1), (500, 31), (504, 31), (599, 31))
   run = session([reply(status), reply(200, two_rows)])
