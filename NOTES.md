@@ -49,6 +49,8 @@
   After a 5xx, the run that was told begins its Retry-After once the 30 s below have passed.
 - A wait is saved as soon as its reply has been read. Later runs don't know of it if the run is
   killed before then, or if the history can't be saved, which standard error reports.
+- Retry-After isn't seen on a redirect whose body breaks off, or among headers that are malformed or
+  too large, since the HTTP client gives no headers for those.
 - If the clock is set back to before a request or a wait, that counts from the next run's start.
 - A redirect isn't followed, and counts as a rejected request.
 - All fetching stops, and the plan so far is printed, if a third try gets a 429 or can't connect, if

@@ -6,7 +6,7 @@ import time { Timestamp }
 import web
 import ./equatorial { Position }
 import ./frames { Site }
-import ./pacing { LongWait, Pacer, max_wait }
+import ./pacing { Exchange, LongWait, Pacer, max_wait }
 import ./tracks { Reason }
 
 const max_tries = 3
@@ -41,7 +41,7 @@ pub fn Ephemeris.positions(edit self, query: Query) -> List<Position> fails Reas
   var trouble = Reason.no_answer
   for _ in 0..max_tries {
     if @requests_left == 0 { fail Reason.out_of_budget }
-    outcome = @ask(query) catch e {
+    exchange = @ask(query) catch e {
       fail @stop(match e {
         LongWait(:asked_for) => :throttled
         LongWait(:limit_used_up) => :limit_used_up
@@ -53,7 +53,8 @@ pub fn Ephemeris.positions(edit self, query: Query) -> List<Position> fails Reas
     }
 
     @requests_left -= 1
-    @back_off(outcome)
+    @back_off(exchange)
+    outcome = exchange.outcome
     if outcome is :response(response) and response.status == 200 {
       return read_positions(response.body, query)
     }
@@ -81,7 +82,7 @@ fn Ephemeris.stop(edit self, reason: Reason) -> Reason {
   reason
 }
 
-fn Ephemeris.ask(edit self, query: Query) -> web.SendResult {
+fn Ephemeris.ask(edit self, query: Query) -> Exchange {
   Query { target, step_seconds, count, .. } = query
   Site { latitude, longitude, elevation } = @observer
   start = Timestamp.of(query.start)
@@ -111,10 +112,10 @@ table reason_for_status(status: u16) -> Reason {
 
 // The pacer counts the server's waits from the reply. This counts Retry-After from when the run
 // goes on, which is later after a 5xx, and adds a short delay to a retry that has none.
-fn Ephemeris.back_off(edit self, outcome: web.SendResult) {
-  if pacing.retry_after(outcome) is some(asked) {
+fn Ephemeris.back_off(edit self, exchange: Exchange) {
+  if exchange.retry_after is some(asked) {
     if asked > max_wait { @stopped_by = :throttled } else { @pacer.pause(asked) }
-  } else if reason_for(outcome) is :no_answer | :unreachable {
+  } else if reason_for(exchange.outcome) is :no_answer | :unreachable {
     @pacer.pause(retry_delay)
   }
 }

@@ -169,6 +169,13 @@ test "errors, hangs and broken replies cost one query, and not the next" {
   expect run.answers == [Answer.failed(:no_answer), both_rows()]
 }
 
+test "a body that trickles in is given up on after 20 s in all" {
+  var trickle: List<Step> = [test_peers.send(0, "HTTP/1.1 200 OK\r\ncontent-length: 99\r\n\r\n")]
+  for _ in 0..10 { trickle.push(test_peers.send(6000, " ")) }
+  run = session([trickle, reply(200, two_rows)])
+  expect run.answers == [both_rows()] and run.seconds == [0, 21]
+}
+
 test "a request that's turned down isn't repeated" {
   (status, reason) = each(
     (404, Reason.unknown_target),

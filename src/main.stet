@@ -25,7 +25,7 @@ claim never uses network except [Ephemeris.positions]
 claim never uses network except [Pacer.get]
 
 // Nor can a wait go around the limit on its length, but for a reply or another run's turn.
-claim never uses Timer except [pacing.wait, web.Client.send, history.History.open]
+claim never uses Timer except [pacing.wait, pacing.send, history.History.open]
 
 // Plans the night that begins on DATE, with positions from the server at EPHEMERIS_URL.
 data Options {

@@ -103,24 +103,24 @@ fn Pacer.wait_for_turn(self) fails LongWait {
 
 // Waits for a turn, and then sends one GET. If the turn is too far off, or it can't save that it's
 // about to send, it fails and sends nothing.
-pub fn Pacer.get(edit self, path: Url) -> web.SendResult {
+pub fn Pacer.get(edit self, path: Url) -> Exchange {
   claim web.Http.send.calls.size <= 1
-  claim before web.Client.send(_, _, _) { last Tally.has_room returned true }
-  claim before web.Client.send(_, _, _) { History.reserve returned _ }
+  claim before web.Client.open(_, _, _, _) { last Tally.has_room returned true }
+  claim before web.Client.open(_, _, _, _) { History.reserve returned _ }
   claim if fails { web.Http.send never called }
 
   // The client makes no request of its own, after a redirect or on a pooled connection that's lost.
-  claim before web.Client.send(_, _, request) {
+  claim before web.Client.open(_, _, request, _) {
     request.max_redirects == 0 and request.headers.has(("connection", "close"))
   }
 
   // It's only sent once the clock shows that the earlier requests leave room for it.
-  claim before web.Client.send(_, _, _) {
+  claim before web.Client.open(_, _, _, _) {
     any Clock.monotonic() returned now { (old @tally).allows(now) }
   }
 
   // It's counted from a time after its outcome was known, and no earlier request is lost.
-  claim after web.Client.send(_, _, _) returned _ {
+  claim after send(_, _) returned _ {
     any Clock.monotonic() returned now { Tally.count(_, now) called }
   }
 
@@ -133,10 +133,8 @@ pub fn Pacer.get(edit self, path: Url) -> web.SendResult {
   @wait_for_turn()
   @history.reserve(Clock.now() + max_journey)
 
-  // `truncate_body` keeps a refusal's Retry-After when its body breaks off.
-  request = web.Request { headers: [("connection", "close")], timeout, truncate_body: true }
-  outcome = web.Client { site: @site }.send(path, request)
-  @history.wait = asked_wait(outcome, @limit.window)
+  exchange = send(@site, path)
+  @history.wait = exchange.asked_wait(@limit.window)
   if @history.wait is some(asked) {
     @obey(asked)
 
@@ -144,28 +142,52 @@ pub fn Pacer.get(edit self, path: Url) -> web.SendResult {
     @history.reserve(Clock.now() + max_lateness) catch e { report_unsaved(e) }
   }
 
-  if may_arrive_later(outcome) { wait(max_lateness) }
+  if may_arrive_later(exchange.outcome) { wait(max_lateness) }
 
   @tally.count(Clock.monotonic())
 
   // If this fails, the reservation stands, and only makes a later run wait longer.
   @history.record(Clock.now(), @tally.limit.per) catch e { report_unsaved(e) }
-  outcome
+  exchange
 }
 
 fn report_unsaved(problem: io.Error) { Log.line("can't update the history of requests: {problem}") }
 
-pub fn retry_after(outcome: web.SendResult) -> Duration? {
-  :response(response) = outcome else return none
+// What came of a request. A reply that broke off has a Retry-After too, which `outcome` may lack.
+pub data Exchange { outcome: web.SendResult, retry_after: Duration? }
+
+// To keep the headers of a reply that breaks off, an error needs `truncate_body`, and a 2xx needs
+// its body to be read apart from them.
+fn send(site: web.Site, path: Url) -> Exchange {
+  request = web.Request { headers: [("connection", "close")], timeout, truncate_body: true }
+  var call = web.Client { site }.open(path, request, time_limit: timeout) catch outcome {
+    asked = if outcome is :response(refusal) { retry_after(refusal) } else { none }
+    return Exchange { outcome, retry_after: asked }
+  }
+
+  outcome = web.SendResult.response(read_whole(edit call)) catch failure { failure }
+  Exchange { outcome, retry_after: retry_after(call.response) }
+}
+
+fn read_whole(edit call: web.Call) -> web.Response fails web.SendResult {
+  var body = List<u8>(), piece = List<u8>()
+  while call.next(edit piece) { body.extend(piece) }
+  web.Response { ..call.response, body }
+}
+
+fn retry_after(response: web.Response) -> Duration? {
   response.retry_after(Clock.now(), limit: wait_kept_for)
 }
 
 // Any reply may ask for a wait. A 429 that doesn't say how long is given a whole window to clear.
-fn asked_wait(outcome: web.SendResult, window: Duration) -> AskedWait? {
-  length = retry_after(outcome)
-  if length is none and outcome.status() != 429 { return none }
+fn Exchange.asked_wait(self, window: Duration) -> AskedWait? {
+  if @retry_after is none and @outcome.status() != 429 { return none }
   now = Clock.now()
-  AskedWait { asked_at: now, until: now + (length else window), needs_margin: length is none }
+  AskedWait {
+    asked_at: now,
+    until: now + (@retry_after else window),
+    needs_margin: @retry_after is none,
+  }
 }
 
 // A 5xx may come from a gateway that has yet to pass the request on.
