@@ -1,18 +1,11 @@
 # Notes
 
 ## Open questions
-- **Which ephemeris server?** SPEC.md names none. The planner speaks a small JSON protocol of its
-  own, so a public service such as JPL Horizons needs an adapter, or a change to src/ephemeris.stet.
-- **May two targets' windows overlap?** They may. The plan gives every window of every target, and
-  doesn't share one telescope's time among them.
-- **Is the request budget the same as the server's limit?** They're taken as two things. The limit
-  is so many requests in any window, and the planner waits for it. The budget is a total for one
-  run, and the planner stops at it.
-- **Should the setup have a time zone?** It has none, so DATE goes by longitude. Where the calendar
-  is a day ahead of that, as in Samoa and Tonga, the plan is for the night after the one meant.
-- **Is a server known by its address?** It is, so `localhost` and `127.0.0.1` have separate counts,
-  and together can break its limit. So can runs with different state folders. The setup could name
-  the server instead.
+- **Should a run give up waiting for another run's turn?** It doesn't, since it can't know how long
+  that will take. So behind a run that waits an hour several times, it waits as long.
+- **Should a try that can't connect be free?** It counts in the budget and the window. Only a
+  request that's held back is taken as "not sent". So a server that's down can use up a small daily
+  limit.
 
 ## Rules that must always hold
 1. In every minute that I'm told to observe, the target is within my airmass limit, above my
@@ -30,6 +23,13 @@
    however often I run the planner.
 
 ## Other rules
+- The planner speaks only its own protocol, so a public service such as JPL Horizons needs an
+  adapter.
+- The budget and the server's limit are two things. The limit is so many requests in any window,
+  over all runs. The budget is a total for one run.
+- Different targets' windows may overlap. The plan gives every window of every target, and doesn't
+  share one telescope's time among them.
+- DATE goes by longitude, and the setup has no time zone.
 - The night is the longest unbroken darkness from noon to noon, by the site's mean solar time. If
   there's none, the planner says so, makes no request and exits with 0.
 - Dates are limited to 1900 through 2099, where the moon's position has been checked.
@@ -62,8 +62,10 @@
 - Standard error also says when the next request can be sent after a third try gets a 429.
 - A request with a 5xx or no answer may still be on its way, so 30 s pass before it's counted and
   the run goes on. One that arrives later than that could break the server's limit.
-- The limit is kept for one user of one machine, and for each host name and port as it's spelled.
-  Runs that use the same server take turns, and a turn ends before the plan is printed. Requests by
+- A server is known by its host and port as they're spelled, apart from case, within one state
+  folder. So `localhost` and `127.0.0.1`, or two state folders, have separate counts and waits, and
+  together can break its limit.
+- Runs that use the same server take turns, and a turn ends before the plan is printed. Requests by
   others aren't known, and a clock that's set forward makes earlier runs' requests and waits look
   older than they are.
 - The newest 10,000 requests are remembered, and any others that are in the last run's window. So

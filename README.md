@@ -105,9 +105,13 @@ Proved, and where each proof stops:
   `max_requests` were counted in the last `window_seconds`, and the call that saves it to disk has
   succeeded. Each is counted from a time after its reply came or was given up on. This supposes that
   the monotonic clock never goes backward. The rest of that rule is only tested, as below.
+- **The longest wait.** No single wait for the server's limit, or at its asking, is longer than an
+  hour and 2 s of margin. That a request's waits don't add up to more, and that a shorter one is
+  waited out, are only tested. A wait for another run's turn has no limit.
 
 Checked at run time:
-- The ranges of the setup's values, the date and the server's positions.
+- The ranges of the setup's values, the date and the server's positions, and that each obstacle has
+  some width.
 - That there's room in the window for each request that's counted. The planner stops if not.
 
 Only tested:
@@ -122,5 +126,7 @@ Only tested:
   failures, reruns with other limits and several runs at once. That includes what the history on
   disk holds.
 - That a request is sent as soon as there's room, and the rules for retries and Retry-After.
+- That the server's waits bind later runs, over generated series of replies, kills and reruns.
+- The reason that a run gives when it stops, and the time that it says to try again.
 - That a plan which is waiting to be read holds up no other run.
 - Reading the setup and reporting its mistakes, and choosing what to fetch.
