@@ -1,11 +1,7 @@
 # Notes
 
 ## Open questions
-- **Should a run give up waiting for another run's turn?** It doesn't, since it can't know how long
-  that will take. So behind a run that waits an hour several times, it waits as long.
-- **Should a try that can't connect be free?** It counts in the budget and the window. Only a
-  request that's held back is taken as "not sent". So a server that's down can use up a small daily
-  limit.
+None.
 
 ## Rules that must always hold
 1. In every minute that I'm told to observe, the target is within my airmass limit, above my
@@ -21,14 +17,22 @@
    server's asking. I get the plan so far instead.
 7. The server gets no request while a wait that it asked for in the last 24 hours is still running,
    however often I run the planner.
+8. With `--order`, I'm never asked to be in two places at once. Blocks are at least `slew_minutes`
+   apart, and each is exactly as long as I asked.
+9. Every minute of a block keeps to my limits, on positions that were checked.
+10. A target is only left out of the order if it doesn't fit, on checked minutes, among the blocks
+    of those listed before it. Those may slide or change windows, but they keep their sequence.
 
 ## Other rules
 - The planner speaks only its own protocol, so a public service such as JPL Horizons needs an
   adapter.
 - The budget and the server's limit are two things. The limit is so many requests in any window,
   over all runs. The budget is a total for one run.
-- Different targets' windows may overlap. The plan gives every window of every target, and doesn't
-  share one telescope's time among them.
+- Without `--order`, different targets' windows may overlap. The plan gives every window of every
+  target, and doesn't share one telescope's time among them.
+- The airmass that the order adds up is each minute's worst, as the plan prints it, but to nine
+  places. One of over a million counts as a million.
+- The order needs no time to slew before its first block, or after its last.
 - DATE goes by longitude, and the setup has no time zone.
 - The night is the longest unbroken darkness from noon to noon, by the site's mean solar time. If
   there's none, the planner says so, makes no request and exits with 0.
@@ -38,11 +42,18 @@
   each end, and more where a target only just keeps to a limit.
 - The moon's separation applies even when the moon is new or has set. 0 turns that limit off.
 - The midpoint check is made on a span and on both of its halves. A span that fails at one minute
-  long is reported as unrefined.
+  long is reported as unrefined. It can't be fetched again, so with `--order` it keeps that reason,
+  and the exit code is 1, even if no block wanted it.
 - Every target gets its coarse request, in the setup's order, before any span is fetched again. Then
-  the spans with the most minutes that look observable go first.
+  the spans with the most minutes that look observable go first. With `--order`, only a span that a
+  block is on is fetched again: the first-listed target's, and of those the earliest.
+- The order judges an unchecked span by its latest positions, with the same margins as a checked one.
+- Once the fetching has stopped, a block still tries one unchecked span after another. Each that it
+  tries is reported with the reason for the stop, and the rest as "the order doesn't need it".
 - A request that gets a 408, a 429, a 5xx or no answer within 20 s is tried three times in all. Any
   other failure isn't retried. Either way its span is reported as unrefined, and the run goes on.
+- A try that can't connect counts in the budget and the window. Only a request that's held back is
+  free. So a server that's down can use up a small daily limit.
 - A reply that breaks off counts as no answer. If it gave no length, it's taken for a wrong reply,
   and isn't retried.
 - The wait after a 429 without Retry-After is one window of the run that was told, with the margin.
@@ -68,8 +79,9 @@
 - Runs that use the same server take turns, and a turn ends before the plan is printed. Requests by
   others aren't known, and a clock that's set forward makes earlier runs' requests and waits look
   older than they are.
+- A run waits for another's turn however long that takes, even if it's over an hour.
 - The newest 10,000 requests are remembered, and any others that are in the last run's window. So
   only a limit of over 10,000, after a run with a shorter window, may not count them all.
 - A damaged or unreadable history stops the run before any request.
 - A setup with an unknown field, no targets or a repeated target is refused, and the message names
-  the field.
+  the field. The lengths of blocks and `slew_minutes` are checked even without `--order`.
