@@ -55,7 +55,7 @@ fn fetch_tracks(edit server: Ephemeris, setup: Setup, night: Night) -> List<Trac
     setup.tolerance_arcsec / 3600.0,
     span => schedule.promising_minutes(span, night, setup.limits),
     (target, grid) => server.positions(Query {
-      target: setup.targets[target],
+      target: setup.targets[target].name(),
       start: night.time_of(grid.start),
       step_seconds: spans.seconds_per_leg(grid.span_minutes),
       count: grid.sample_count(),
@@ -66,7 +66,7 @@ fn fetch_tracks(edit server: Ephemeris, setup: Setup, night: Night) -> List<Trac
 // Each of the setup's targets is scheduled by the setup's own limits and tolerance.
 spec fn follows(setup: Setup, night: Night, targets: [Target]) -> Bool {
   targets.size == setup.targets.size and every i, target in targets {
-    target.name == setup.targets[i]
+    target.name == setup.targets[i].name()
       and target.track.minutes.size == night.minutes.size
       and identical(target.track.tolerance, setup.tolerance_arcsec / 3600.0)
       and target.is_scheduled_by(night, setup.limits)
@@ -77,7 +77,7 @@ fn plan_targets(edit server: Ephemeris, setup: Setup, night: Night) -> List<Targ
   claim follows(setup, night, result)
 
   tracks = fetch_tracks(edit server, setup, night)
-  List.filled_by(tracks.size, i => Target(setup.targets[i], tracks[i], night, setup.limits))
+  List.filled_by(tracks.size, i => Target(setup.targets[i].name(), tracks[i], night, setup.limits))
 }
 
 // If the server's wait or its limit left spans unrefined, says when to try again.

@@ -306,6 +306,20 @@ test "the first request is for the setup's site and step, over the whole night" 
   })
 }
 
+test "without --order, the lengths of blocks change neither the plan nor the requests" {
+  with_setup(["Fast", "Slow"], 50, () => {
+    usual = plan()
+    queries = copy Peers.queries
+    setup = setup_file(["Fast", "Slow"], 50)
+      .replace(`"Fast"`, `{"name": "Fast", "minutes": 1440}`)
+      .replace(`"targets"`, `"block_minutes": 1, "slew_minutes": 1440, "targets"`)
+    write_file("setup.json", setup)
+    timed = plan()
+    expect timed.exit_code == 0 and timed.stdout == usual.stdout
+    expect Peers.queries == queries + queries
+  })
+}
+
 test "requests are paced by the setup's limit" {
   with_setup([], 0, () => {
     _ = plan_with("Fast", `3,"window_seconds":60`, `1,"window_seconds":3000`)
@@ -352,7 +366,7 @@ fn SetupDraw.setup(self) -> Setup {
       max_sun_altitude: F64(@sun) * -0.02,
       horizon: [wall],
     },
-    targets: ["Drawn", "Overhead", "Moonlit"],
+    targets: [:plain("Drawn"), :plain("Overhead"), :plain("Moonlit")],
     server: Server { max_requests: 3, window_seconds: 60, budget: 3 + Int(@budget) / 8 },
     step_minutes: @step,
     tolerance_arcsec: 1.0 + F64(@tolerance) * 0.1,
@@ -452,7 +466,7 @@ test "a printed plan is true of the real sky, whatever the setup" (
     expect printed.requests == Peers.arrivals_ms.size and printed.requests <= setup.server.budget
     expect printed.windows.map(window => window.start).is_sorted()
     expect_true_darkness(printed, setup)
-    for target in setup.targets { expect_true_windows(printed, setup, target) }
+    for entry in setup.targets { expect_true_windows(printed, setup, entry.name()) }
   })
 }
 

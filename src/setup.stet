@@ -10,8 +10,25 @@ pub type WindowSeconds = Int where 1 <= it <= 365 * 86_400
 pub type Tolerance = F64 where 0.0 < it <= F64.max_value(), "must be more than 0"
 pub type TargetName = Text where is_name(it), "must not be blank, or have control characters"
 
-pub type TargetNames = List<TargetName>
-  where not it.is_empty() and Set.of(it).size == it.size,
+pub type BlockMinutes = Int where 1 <= it <= 24 * 60
+pub type SlewMinutes = Int where 0 <= it <= 24 * 60
+
+// A target is listed by its name alone, or with the length of its block.
+pub type Entry = plain(TargetName) | timed(TimedEntry)
+pub data TimedEntry { name: TargetName, minutes: BlockMinutes }
+
+pub Entry is Json { tag = :untagged }
+
+pub fn Entry.name(self) -> Str {
+  match self {
+    :plain(name) => name
+    :timed(entry) => entry.name
+  }
+}
+
+// They're in order of priority.
+pub type Entries = List<Entry>
+  where not it.is_empty() and Set.of(it.map(entry => entry.name())).size == it.size,
     "must have one or more names, with no repeats"
 
 fn is_name(text: Str) -> Bool {
@@ -28,10 +45,19 @@ pub fn Server.rate_limit(self) -> RateLimit {
 pub data Setup is Json {
   site: Site,
   limits: Limits,
-  targets: TargetNames,
+  targets: Entries,
   server: Server,
   step_minutes: SpanMinutes = 60,
   tolerance_arcsec: Tolerance = 10.0,
+  block_minutes: BlockMinutes = 20,
+  slew_minutes: SlewMinutes = 2,
+}
+
+pub fn Setup.block_length(self, entry: Entry) -> BlockMinutes {
+  match entry {
+    :plain(_) => @block_minutes
+    :timed(timed) => timed.minutes
+  }
 }
 
 // What's wrong with a setup. A json.Error would hide an unknown name when it's reported, in case

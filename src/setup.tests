@@ -14,6 +14,14 @@ test "what's left out has README.md's defaults" {
   expect setup.step_minutes == 60 and setup.tolerance_arcsec == 10.0 and setup.site.elevation == 0.0
   expect setup.limits.max_sun_altitude == -18.0 and setup.limits.horizon.is_empty()
   expect setup.server.rate_limit() == RateLimit { max_requests: 5, window: 1m }
+  expect setup.block_minutes == 20 and setup.slew_minutes == 2
+}
+
+test "a plain name gets block_minutes, and an object its own length" {
+  entries = `"A", {"name": "2027 AB", "minutes": 45}], "block_minutes": 7`
+  setup = Setup.parse(smallest.replace(`"433 Eros"]`, entries))
+  expect setup.targets.map(entry => "{entry.name()}: {setup.block_length(entry)}")
+    == ["A: 7", "2027 AB: 45"]
 }
 
 test "a mistake is refused, with where it is" {
@@ -32,6 +40,20 @@ test "a mistake is refused, with where it is" {
     (": 20", ": -1", "server.budget"),
     ("20}", `20}, "step_minutes": 0`, "step_minutes"),
     ("20}", `20}, "tolerance_arcsec": 0`, "tolerance_arcsec"),
+    (`"433 Eros"`, "433", "targets[0]"),
+    (`"433 Eros"`, `{"name": "a"}`, "targets[0].minutes"),
+    (`"433 Eros"`, `{"minutes": 5}`, "targets[0].name"),
+    (`"433 Eros"`, `{"name": " ", "minutes": 5}`, "targets[0].name"),
+    (`"433 Eros"`, `{"name": "a", "minutes": 0}`, "targets[0].minutes"),
+    (`"433 Eros"`, `{"name": "a", "minutes": 1441}`, "targets[0].minutes"),
+    (`"433 Eros"`, `{"name": "a", "minutes": 1.5}`, "targets[0].minutes"),
+    (`"433 Eros"`, `{"name": "a", "minutes": 5, "rank": 1}`, "targets[0].rank"),
+    (`"433 Eros"`, `{"name": "a", "minutes": 5}, "a"`, "no repeats"),
+    (`"433 Eros"`, `{"name": "a", "minutes": 5}, {"name": "a", "minutes": 6}`, "no repeats"),
+    ("20}", `20}, "block_minutes": 0`, "block_minutes"),
+    ("20}", `20}, "block_minutes": 1441`, "block_minutes"),
+    ("20}", `20}, "slew_minutes": -1`, "slew_minutes"),
+    ("20}", `20}, "slew_minutes": 1441`, "slew_minutes"),
   )
 
   // The command reports a failure as a LogLine, which may say less than the failure's own text.
