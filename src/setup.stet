@@ -3,15 +3,13 @@ import json { Json }
 import system
 import ./frames { Site }
 import ./limits { Limits }
+import ./order { BlockMinutes, SlewMinutes }
 import ./pacing { RateLimit, RequestCount }
 import ./refinement { SpanMinutes }
 
 pub type WindowSeconds = Int where 1 <= it <= 365 * 86_400
 pub type Tolerance = F64 where 0.0 < it <= F64.max_value(), "must be more than 0"
 pub type TargetName = Text where is_name(it), "must not be blank, or have control characters"
-
-pub type BlockMinutes = Int where 1 <= it <= 24 * 60
-pub type SlewMinutes = Int where 0 <= it <= 24 * 60
 
 // A target is listed by its name alone, or with the length of its block.
 pub type Entry = plain(TargetName) | timed(TimedEntry)
