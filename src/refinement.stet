@@ -13,7 +13,12 @@ pub data Grid { start: Size, span_minutes: SpanMinutes, span_count: Size }
 // Neighboring spans share a sample.
 pub fn Grid.sample_count(self) -> Int { @span_count * legs_per_span + 1 }
 
-fn Grid.end(self) -> Int { @start + @span_minutes * @span_count }
+pub fn Grid.end(self) -> Int { @start + @span_minutes * @span_count }
+
+// The last span may go on past dawn.
+pub fn coarse_grid(minute_count: Size, step: SpanMinutes) -> Grid {
+  Grid { start: 0, span_minutes: step, span_count: minute_count.ceil_div(step) }
+}
 
 fn Grid.split(self, positions: [Position]) -> List<Span> {
   require positions.size == @sample_count()
@@ -39,7 +44,7 @@ fn Grid.split(self, positions: [Position]) -> List<Span> {
 // Returns a grid that covers exactly `interval`, with shorter spans. The miss shrinks with the
 // square of a span's length, and they're made half as long as that calls for, so that one more
 // request is usually enough.
-fn finer_grid(interval: Interval, miss: F64, tolerance: F64) -> Grid {
+pub fn finer_grid(interval: Interval, miss: F64, tolerance: F64) -> Grid {
   require 2 <= interval.length() <= 24 * 60
   claim result.start == interval.start and result.end() == interval.end
   claim result.span_minutes < interval.length()
@@ -52,6 +57,33 @@ fn finer_grid(interval: Interval, miss: F64, tolerance: F64) -> Grid {
   }
 
   Grid { start: interval.start, span_minutes, span_count: length / span_minutes }
+}
+
+// Fetches a grid's positions into the track, and returns the spans that need finer ones.
+pub fn fetch_into(
+  edit track: Track,
+  grid: Grid,
+  fetch: fn() -> List<Position> fails Reason,
+) -> List<Span> {
+  claim track.minutes.size == old track.minutes.size
+  claim identical(track.tolerance, old track.tolerance)
+
+  positions = fetch() catch reason {
+    track.give_up(Interval { start: grid.start, end: grid.end() }, reason)
+    return []
+  }
+
+  var rough = List<Span>()
+  for span in grid.split(positions) {
+    if span.interval.start >= track.minutes.size or track.accept(span) { continue }
+    if span.interval.length() == 1 {
+      track.give_up(span.interval, :too_fast)
+    } else {
+      rough.push(span)
+    }
+  }
+
+  rough
 }
 
 // A request that's waiting to be made.
@@ -84,27 +116,16 @@ pub fn refine(
 
   var tracks = List.filled(target_count, Track.new(minute_count, tolerance))
   var jobs = Heap<Job>()
-  coarse = Grid { start: 0, span_minutes: step, span_count: minute_count.ceil_div(step) }
+  coarse = coarse_grid(minute_count, step)
   for target in 0..target_count {
     // Every target gets its coarse request before any gets a second.
     jobs.push(Job { target, grid: coarse, worth: Int.max_value() }, goes_first)
   }
 
   while jobs.pop(goes_first) is some(job) {
-    edit track = tracks[job.target]
-    positions = fetch(job.target, job.grid) catch reason {
-      track.give_up(Interval { start: job.grid.start, end: job.grid.end() }, reason)
-      continue
-    }
-
-    for span in job.grid.split(positions) {
-      if span.interval.start >= minute_count or track.accept(span) { continue }
-      if span.interval.length() == 1 {
-        track.give_up(span.interval, :too_fast)
-      } else {
-        grid = finer_grid(span.interval, span.miss(), tolerance)
-        jobs.push(Job { target: job.target, grid, worth: worth(span) }, goes_first)
-      }
+    for span in fetch_into(edit tracks[job.target], job.grid, () => fetch(job.target, job.grid)) {
+      grid = finer_grid(span.interval, span.miss(), tolerance)
+      jobs.push(Job { target: job.target, grid, worth: worth(span) }, goes_first)
     }
   }
 
