@@ -5,6 +5,7 @@ import ./spans { Span }
 // Why a span wasn't refined.
 pub table Reason | message: Str {
   not_fetched    | "it hasn't been fetched"
+  not_needed     | "the order doesn't need it"
   out_of_budget  | "the request budget ran out"
   too_fast       | "even one-minute spans exceed the tolerance"
   unknown_target | "the server doesn't know this target"
