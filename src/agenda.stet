@@ -76,7 +76,7 @@ fn first_unchecked(blocks: [Block], prospects: [Prospect]) -> (Size, Size)? {
 fn omission(wish: Wish, track: Track) -> Omission {
   if wish.fits_alone() {
     :no_room
-  } else if track.gaps().any(gap => gap.reason is not :not_needed) {
+  } else if track.has_failed_span() {
     :positions_missing
   } else {
     :no_window(wish.length)

@@ -1,7 +1,7 @@
 // asteroid-planner SETUP DATE
 //
-// Prints when each target in the file SETUP can be observed, in the night that begins on DATE.
-// EPHEMERIS_URL says where the ephemeris server is.
+// Prints when each target in the file SETUP can be observed, in the night that begins on DATE, or
+// with --order, one block for each. EPHEMERIS_URL says where the ephemeris server is.
 import cli
 import client
 import error
@@ -9,11 +9,12 @@ import io
 import settings
 import system
 import web
+import ./agenda { Agenda }
 import ./ephemeris { Ephemeris, Query }
 import ./history
 import ./night { Evening, Night }
 import ./pacing { Pacer }
-import ./refinement
+import ./refinement { Grid }
 import ./report { RowMinutes }
 import ./schedule { Target }
 import ./setup { Setup }
@@ -32,6 +33,7 @@ data Options {
   setup: cli.File,               // a JSON file with the site, the limits and the targets
   evening: Evening,              // the date of the evening at the site, as in 2027-01-07
   row_minutes: RowMinutes = 30,  // the minutes between the positions that are printed
+  order: Bool,                   // give each target one block of one telescope's time
 }
 
 Options is cli.Cli {
@@ -40,6 +42,15 @@ Options is cli.Cli {
 
 const exit_unrefined: u8 = 1
 const exit_no_plan: u8 = 2
+
+fn query_for(target: Str, night: Night, grid: Grid) -> Query {
+  Query {
+    target,
+    start: night.time_of(grid.start),
+    step_seconds: spans.seconds_per_leg(grid.span_minutes),
+    count: grid.sample_count(),
+  }
+}
 
 fn fetch_tracks(edit server: Ephemeris, setup: Setup, night: Night) -> List<Track> {
   claim result.size == setup.targets.size
@@ -54,12 +65,7 @@ fn fetch_tracks(edit server: Ephemeris, setup: Setup, night: Night) -> List<Trac
     setup.step_minutes,
     setup.tolerance_arcsec / 3600.0,
     span => schedule.promising_minutes(span, night, setup.limits),
-    (target, grid) => server.positions(Query {
-      target: setup.targets[target].name(),
-      start: night.time_of(grid.start),
-      step_seconds: spans.seconds_per_leg(grid.span_minutes),
-      count: grid.sample_count(),
-    }),
+    (target, grid) => server.positions(query_for(setup.targets[target].name(), night, grid)),
   )
 }
 
@@ -76,7 +82,24 @@ spec fn follows(setup: Setup, night: Night, targets: [Target]) -> Bool {
 fn plan_targets(edit server: Ephemeris, setup: Setup, night: Night) -> List<Target> {
   claim follows(setup, night, result)
 
-  tracks = fetch_tracks(edit server, setup, night)
+  targets_of(setup, night, fetch_tracks(edit server, setup, night))
+}
+
+fn plan_order(edit server: Ephemeris, setup: Setup, night: Night) -> (List<Target>, Agenda?) {
+  (tracks, settled) = agenda.settle(
+    setup.targets.map(entry => setup.block_length(entry)),
+    setup.slew_minutes,
+    night,
+    setup.limits,
+    setup.step_minutes,
+    setup.tolerance_arcsec / 3600.0,
+    (target, grid) => server.positions(query_for(setup.targets[target].name(), night, grid)),
+  )
+
+  (targets_of(setup, night, tracks), settled)
+}
+
+fn targets_of(setup: Setup, night: Night, tracks: [Track]) -> List<Target> {
   List.filled_by(tracks.size, i => Target(setup.targets[i].name(), tracks[i], night, setup.limits))
 }
 
@@ -91,19 +114,22 @@ fn report_next_request(server: Ephemeris, targets: [Target]) {
 
 fn run(setup: Setup, options: Options) -> u8 {
   // The plan is for the night, the targets and the limits that were asked for.
-  claim before report.night_plan(night, _, _) {
+  claim before report.night_plan(night, _, _, _) {
     identical(Night.find(setup.site, options.evening, setup.limits.max_sun_altitude), night)
   }
 
-  claim before report.night_plan(night, targets, _) { follows(setup, night, targets) }
+  claim before report.night_plan(night, targets, _, _) { follows(setup, night, targets) }
 
-  // That plan is what's printed, and the exit code is 0 only if it has no unrefined minute.
+  // That plan is what's printed, and the exit code is 0 only if it has no unrefined minute, apart
+  // from those that an order doesn't need.
   claim if succeeds {
-    every report.night_plan(_, targets, _) returned plan {
+    every report.night_plan(_, targets, _, _) returned plan {
       io.printed() is some(output)
         and output.starts_with(plan)
         and (result == 0) == every target in targets {
-          every coverage in target.track.minutes { coverage is :checked(_) }
+          every coverage in target.track.minutes {
+            coverage is :checked(_) or (options.order and coverage is :unrefined(:not_needed))
+          }
         }
     }
   }
@@ -138,14 +164,19 @@ fn run(setup: Setup, options: Options) -> u8 {
   budget = setup.server.budget
   pacer = Pacer.open(web.site(url), setup.server.rate_limit(), history.state_folder())
   var server = Ephemeris(pacer, setup.site, budget)
-  targets = plan_targets(edit server, setup, night)
+  (targets, ordered): (List<Target>, Agenda?) = if options.order {
+    plan_order(edit server, setup, night)
+  } else {
+    (plan_targets(edit server, setup, night), none)
+  }
+
   request_count = budget - server.requests_left
   report_next_request(server, targets)
   server.close()
 
-  plan = report.night_plan(night, targets, options.row_minutes)
+  plan = report.night_plan(night, targets, options.row_minutes, ordered)
   io.write_stdout("{plan}\nRequests: {request_count} of {budget}\n")
-  if targets.all(target => target.track.gaps().is_empty()) { 0 } else { exit_unrefined }
+  if targets.any(target => target.track.has_failed_span()) { exit_unrefined } else { 0 }
 }
 
 fn main() -> u8 {

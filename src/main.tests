@@ -11,8 +11,8 @@ import ./equatorial { degrees_between, mas_per_degree, separation }
 import ./frames { Site, altitude, azimuth }
 import ./helpers { Flyby, FlybyDraw, Thousandths, busiest_window, date, moment }
 import ./limits { Limits, Obstacle, has_width }
-import ./printed { Printed }
-import ./setup { Server }
+import ./printed { Printed, Row }
+import ./setup { Server, TimedEntry }
 import ./sun_moon
 
 with scenarios
@@ -414,10 +414,21 @@ fn expect_true_darkness(printed: Printed, setup: Setup) {
   }
 }
 
+fn expect_true_row(printed: Printed, setup: Setup, shown: Row) {
+  Row { target, minute, position } = shown
+  at = printed.start + 1m * minute
+  expect not printed.gaps.any(gap => gap.has(target, minute))
+  expect leeway(setup, target, at) >= 0.0 and leeway(setup, target, at + 1m) >= 0.0
+
+  // Rounding to the printed digits adds up to 0.9 arcseconds.
+  real = Peers.flybys[target].position_at((at - Peers.epoch).seconds())
+  expect separation(position, real) * 3600.0 <= setup.tolerance_arcsec + 0.9
+}
+
 // The plan has to have a row for every minute of a window.
 fn expect_true_windows(printed: Printed, setup: Setup, target: Str) {
   flyby = Peers.flybys[target]
-  rows = Map.of(printed.rows.filter(row => row.target == target), row => (row.minute, row.position))
+  rows = Map.of(printed.rows.filter(row => row.target == target), row => (row.minute, row))
   expect printed.unscheduled.has(target) == rows.is_empty()
 
   for minute in 0..printed.minute_count {
@@ -427,11 +438,7 @@ fn expect_true_windows(printed: Printed, setup: Setup, target: Str) {
     expect printed.windows.count(window => window.has(target, minute)) == Int(rows.has(minute))
 
     if rows.get(minute) is some(shown) {
-      expect not is_unrefined
-      expect leeway(setup, target, at) >= 0.0 and leeway(setup, target, at + 1m) >= 0.0
-
-      // Rounding to the printed digits adds up to 0.9 arcseconds.
-      expect separation(shown, flyby.position_at(second)) * 3600.0 <= setup.tolerance_arcsec + 0.9
+      expect_true_row(printed, setup, shown)
     } else if not is_unrefined {
       // A minute is only left out without a word if it's near a limit.
       motion = separation(flyby.position_at(second), flyby.position_at(second + 60))
@@ -440,24 +447,31 @@ fn expect_true_windows(printed: Printed, setup: Setup, target: Str) {
   }
 }
 
+// Gives the server the drawn setup's three targets, and returns the evening to plan.
+fn set_drawn_sky(draw: SetupDraw, flyby: FlybyDraw, days: DaysSince1900) -> time.Date {
+  site = draw.setup().site
+  evening = date("1900-01-01").plus_days(days) else panic("that's a date")
+
+  // This is about 18:00 at the site. Two of the targets are overhead and on the moon at midnight.
+  epoch = evening.start_of_day() + 18h - 1s * (draw.longitude * 86 - 43_200)
+  moon = sun_moon.moon(site, epoch + 6h)
+  Peers.epoch = epoch
+  Peers.flybys = Map.of_pairs([
+    ("Drawn", flyby.flyby()),
+    ("Overhead", flyby_through(site, epoch, 360, vec3(0.0, 0.0, 1.0))),
+    ("Moonlit", flyby_through(site, epoch, 360, moon)),
+  ])
+
+  evening
+}
+
 test "a printed plan is true of the real sky, whatever the setup" (
   draw: SetupDraw,
   flyby: FlybyDraw,
   days: DaysSince1900,
 ) {
   setup = draw.setup()
-  evening = date("1900-01-01").plus_days(days) else panic("that's a date")
-
-  // This is about 18:00 at the site. Two of the targets are overhead and on the moon at midnight.
-  epoch = evening.start_of_day() + 18h - 1s * (draw.longitude * 86 - 43_200)
-  moon = sun_moon.moon(setup.site, epoch + 6h)
-  Peers.epoch = epoch
-  Peers.flybys = Map.of_pairs([
-    ("Drawn", flyby.flyby()),
-    ("Overhead", flyby_through(setup.site, epoch, 360, vec3(0.0, 0.0, 1.0))),
-    ("Moonlit", flyby_through(setup.site, epoch, 360, moon)),
-  ])
-
+  evening = set_drawn_sky(draw, flyby, days)
   with_setup([], 0, () => {
     write_file("setup.json", json.encode(setup))
     run = run_command("setup.json {evening} --every 1")
@@ -467,6 +481,143 @@ test "a printed plan is true of the real sky, whatever the setup" (
     expect printed.windows.map(window => window.start).is_sorted()
     expect_true_darkness(printed, setup)
     for entry in setup.targets { expect_true_windows(printed, setup, entry.name()) }
+  })
+}
+
+// ## An order of work
+
+// Runs with --order, on the usual setup with these entries, and other fields that end in a comma.
+fn order_of(entries: Str, fields: Str = "", variables: Str = "") -> CommandResult {
+  setup = setup_file([], 8).replace(`"targets":[]`, "{fields} \"targets\": [{entries}]")
+  write_file("setup.json", setup)
+  run_command("{variables}setup.json 2027-01-07 --order")
+}
+
+fn set_stars(stars: [(Str, F64, F64)]) {
+  Peers.flybys = Map.of(stars, ((name, ra, dec)) => {
+    (Text(name), Flyby { ra, dec, minute: 0.0, minutes_to_45: 1e12 })
+  })
+}
+
+fn headings(run: CommandResult) -> List<Text> {
+  run.stdout.lines().filter(line => line.ends_with(" min)")).map(line => Text(line))
+}
+
+test "with --order, the setup's mistakes are reported before the missing server" {
+  with_setup([], 0, () => {
+    (entries, fields, complaint) = each(
+      (`"A", {"name": "B", "minutes": 0}`, "", "targets[1]"),
+      (`"A", "B", {"name": "A", "minutes": 45}`, "", "no repeats"),
+      (`"A"`, `"block_minutes": 30, "slew_minutes": -1,`, "slew_minutes"),
+      (
+        `{"name": "A", "minutes": 1440}, "B", {"name": "C", "minutes": 1}`,
+        `"block_minutes": 1, "slew_minutes": 0,`,
+        "EPHEMERIS_URL isn't set",
+      ),
+    )
+    run = order_of(entries, fields, "EPHEMERIS_URL= ")
+    expect run.exit_code == 2 and run.stdout == "" and run.stderr.contains(complaint)
+  })
+}
+
+const four_stars = [("A", 0.0, 30.0), ("B", 325.0, 30.0), ("C", 325.0, 30.0), ("D", 100.0, -70.0)]
+
+test "a block slides to let a later target in, and the rest are left out with their reasons" {
+  with_setup([], 0, () => {
+    set_stars(four_stars)
+    run = order_of(`"A", "B", "C", "D"`, `"block_minutes": 30,`)
+    expect run.exit_code == 0 and Peers.arrivals_ms.size == 4
+    expect run.stdout == """
+      Dark from 2027-01-08 02:05 to 2027-01-08 13:01 UTC
+
+      02:05-02:35  B  (30 min)
+        UTC    RA          Dec        Arcsec/min  Airmass  Moon
+        02:05  21:40:00.0  +30:00:00         0.0     1.64  63.9
+        02:34  21:40:00.0  +30:00:00         0.0     1.91  63.6
+
+      02:37-03:07  A  (30 min)
+        UTC    RA          Dec        Arcsec/min  Airmass  Moon
+        02:37  00:00:00.0  +30:00:00         0.0     1.15  85.6
+        03:06  00:00:00.0  +30:00:00         0.0     1.24  85.4
+
+      Left out of the order:
+        C  no room
+        D  no window of 30 min
+
+      Requests: 4 of 8
+
+      """
+  })
+}
+
+test "with no time to slew, blocks touch, and of two that tie the first-listed goes first" {
+  with_setup([], 0, () => {
+    set_stars(four_stars)
+    entries = `"A", {"name": "B", "minutes": 15}, {"name": "C", "minutes": 15}, "D"`
+    expect headings(order_of(entries, `"block_minutes": 30, "slew_minutes": 0,`))
+      == ["02:05-02:20  B  (15 min)", "02:20-02:35  C  (15 min)", "02:35-03:05  A  (30 min)"]
+  })
+}
+
+test "a block is around its transit, and gives way to a neighbor's" {
+  with_setup([], 0, () => {
+    set_stars([("E", 110.0, 0.0), ("F", 112.0, 0.0)])
+    expect headings(order_of(`{"name": "E", "minutes": 45}`)) == ["07:15-08:00  E  (45 min)"]
+    expect headings(order_of(`{"name": "E", "minutes": 45}, "F"`))
+      == ["07:07-07:52  E  (45 min)", "07:54-08:14  F  (20 min)"]
+  })
+}
+
+test "a long wait ends the fetching for an order too, and says when to try again" {
+  with_limit(2, 86_400, ["Fast", "Slow"], () => {
+    Peers.flybys = usual_flybys
+    run = run_command("setup.json 2027-01-07 --order")
+    expect run.exit_code == 1 and headings(run) == ["02:05-02:25  Slow  (20 min)"]
+    expect Printed.read(run.stdout).left_out == [("Fast", "positions are missing")]
+    expect run.stdout.contains(used_up) and run.stderr.count("2027-01-08 20:01 UTC") == 1
+  })
+}
+
+test "a printed order is true of the real sky, whatever the setup" (
+  draw: SetupDraw,
+  flyby: FlybyDraw,
+  days: DaysSince1900,
+  lengths: [Step; 2],
+  slew: u8,
+) {
+  setup = Setup {
+    ..draw.setup(),
+    targets: [
+      :plain("Drawn"),
+      :timed(TimedEntry { name: "Overhead", minutes: lengths[0] }),
+      :plain("Moonlit"),
+    ],
+    block_minutes: lengths[1],
+    slew_minutes: slew,
+  }
+
+  evening = set_drawn_sky(draw, flyby, days)
+  with_setup([], 0, () => {
+    write_file("setup.json", json.encode(setup))
+    run = run_command("setup.json {evening} --order --every 1")
+    printed = Printed.read(run.stdout)
+    expect run.exit_code == u8(printed.gaps.size > run.stdout.count("the order doesn't need it"))
+    expect printed.requests == Peers.arrivals_ms.size and printed.requests <= setup.server.budget
+
+    blocks = printed.windows
+    for i in 1..blocks.size { expect blocks[i].start - blocks[i - 1].end >= slew }
+    for (name, length) in [
+      ("Drawn", lengths[1]),
+      ("Overhead", lengths[0]),
+      ("Moonlit", lengths[1]),
+    ] {
+      own = blocks.filter(block => block.target == name)
+      expect own.size + printed.left_out.count(((target, _)) => target == name) == 1
+      expect own.all(block => block.end - block.start == length)
+    }
+
+    expect printed.rows.size == blocks.sum(block => block.end - block.start)
+    for shown in printed.rows { expect_true_row(printed, setup, shown) }
   })
 }
 

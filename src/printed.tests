@@ -12,6 +12,7 @@ pub data Printed {
   rows: List<Row> = [],
   windows: List<Period> = [],
   unscheduled: List<Text> = [],
+  left_out: List<(Text, Text)> = [],  // each target that's left out of the order, and why
   gaps: List<Period> = [],
   requests: Int = 0,
 }
@@ -27,9 +28,12 @@ pub fn Printed.read(plan: Str) -> Printed {
   var printed = Printed { start, minute_count }, target = ""
   for line in lines[1..] {
     match line.words().list() {
-      [] | ["UTC", ..] | ["No", "window", ..] | ["Unrefined", ..] => {}
+      [] | ["UTC", ..] | ["No", "window", ..] | ["Left", "out", ..] | ["Unrefined", ..] => {}
       ["Requests:", used, "of", _] => printed.requests = used.to_int() else panic("that's a count")
       [name] => printed.unscheduled.push(name)
+      [name, "no" | "positions", ..] => {
+        printed.left_out.push((name, line.trim().trim_prefix(name).trim()))
+      }
       [period, name, _, "min)"] => {
         target = name
         printed.windows.push(printed.period(name, period))

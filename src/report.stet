@@ -1,6 +1,7 @@
 // The night plan, as text.
 import time
 import unicode
+import ./agenda { Agenda, Omission }
 import ./equatorial { Declination, RightAscension, separation }
 import ./intervals { Interval }
 import ./night { Night }
@@ -9,35 +10,80 @@ import ./tracks { Track }
 
 pub type RowMinutes = Int where 1 <= it
 
-// Returns the windows in the order that they open, and then what couldn't be scheduled. Each window
-// has a row to point the telescope by every `row_minutes`.
-pub fn night_plan(night: Night, targets: [Target], row_minutes: RowMinutes) -> Text {
+// Returns the agenda's blocks, or every window if there's no agenda, and then what couldn't be
+// scheduled. Each has a row to point the telescope by every `row_minutes`.
+pub fn night_plan(
+  night: Night,
+  targets: [Target],
+  row_minutes: RowMinutes,
+  agenda: Agenda? = none,
+) -> Text {
   // Each window that's written is one of its target's own.
   claim before window_text(_, target, window, _) {
-    target.windows.has(window) and any own in targets { identical(own, target) }
+    if agenda is none {
+      target.windows.has(window) and any own in targets { identical(own, target) }
+    }
   }
 
-  var windows = List<(Interval, Size)>(), unscheduled = "", gaps = List<List<Text>>()
-  for index, target in targets {
-    if target.windows.is_empty() { unscheduled.add("  {target.name}\n") }
-    for window in target.windows { windows.push((window, index)) }
+  var plan = "Dark from {date_and_time(night.start)} to {date_and_time(night.end())} UTC\n"
+  plan.add(match agenda {
+    some(ordered) => agenda_text(night, targets, ordered, row_minutes)
+    none => windows_text(night, targets, row_minutes)
+  })
+
+  var gaps = List<List<Text>>()
+  for target in targets {
     for gap in target.track.gaps() {
       gaps.push([period(night, gap.interval), target.name, gap.reason.message])
     }
   }
 
-  var plan = "Dark from {date_and_time(night.start)} to {date_and_time(night.end())} UTC\n"
-  for (window, index) in windows.sorted_by(((window, _)) => window.start) {
-    plan.add(window_text(night, targets[index], window, row_minutes))
-  }
-
-  if not unscheduled.is_empty() { plan.add("\nNo window found for:\n{unscheduled}") }
   if not gaps.is_empty() {
     plan.add("\nUnrefined spans, left out of the schedule:\n")
     plan.add(indented_table(gaps, []))
   }
 
   plan
+}
+
+// The windows come in the order that they open.
+fn windows_text(night: Night, targets: [Target], row_minutes: RowMinutes) -> Text {
+  var windows = List<(Interval, Size)>(), unscheduled = ""
+  for index, target in targets {
+    if target.windows.is_empty() { unscheduled.add("  {target.name}\n") }
+    for window in target.windows { windows.push((window, index)) }
+  }
+
+  var text = ""
+  for (window, index) in windows.sorted_by(((window, _)) => window.start) {
+    text.add(window_text(night, targets[index], window, row_minutes))
+  }
+
+  if not unscheduled.is_empty() { text.add("\nNo window found for:\n{unscheduled}") }
+  text
+}
+
+fn agenda_text(night: Night, targets: [Target], agenda: Agenda, row_minutes: RowMinutes) -> Text {
+  var text = ""
+  for block in agenda.blocks {
+    text.add(window_text(night, targets[block.target], block.interval, row_minutes))
+  }
+
+  var left_out = List<List<Text>>()
+  for (index, omission) in agenda.left_out { left_out.push([targets[index].name, why(omission)]) }
+  if not left_out.is_empty() {
+    text.add("\nLeft out of the order:\n{indented_table(left_out, [])}")
+  }
+
+  text
+}
+
+fn why(omission: Omission) -> Text {
+  match omission {
+    :no_room => "no room"
+    :positions_missing => "positions are missing"
+    :no_window(length) => "no window of {length} min"
+  }
 }
 
 fn window_text(night: Night, target: Target, window: Interval, row_minutes: RowMinutes) -> Text {

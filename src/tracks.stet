@@ -55,6 +55,11 @@ pub fn Track.give_up(edit self, interval: Interval, reason: Reason) {
 
 pub data Gap { interval: Interval, reason: Reason }
 
+// Returns true if a span couldn't be refined, as opposed to one that nothing needed.
+pub fn Track.has_failed_span(self) -> Bool {
+  @minutes.any(coverage => coverage is :unrefined(reason) and reason is not :not_needed)
+}
+
 // Returns the unrefined spans, with neighbors joined if they have the same reason.
 pub fn Track.gaps(self) -> List<Gap> {
   claim every minute, coverage in @minutes {

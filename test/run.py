@@ -79,7 +79,7 @@ def check_every_minute(plan, site):
                 altitude, azimuth = altitude_and_azimuth(site, *demo.position(asteroid, moment), moment)
                 assert altitude >= (40 if 270 <= azimuth <= 300 else 30), line
             checked += 1
-    assert checked > 300, checked
+    return checked
 
 
 def three_demo_runs_at_once(port):
@@ -88,7 +88,48 @@ def three_demo_runs_at_once(port):
     plans = [finish(run, 1) for run in runs]
     assert plans[0] == plans[1] == plans[2] and "the request budget ran out" in plans[0]
     assert len(server.arrivals) == 3 * 8 and server.refusals == 0
-    check_every_minute(plans[0], json.loads((DEMO / "setup.json").read_text())["site"])
+    assert check_every_minute(plans[0], json.loads((DEMO / "setup.json").read_text())["site"]) > 300
+
+
+def the_demo_in_order(port):
+    server = serve(port)
+    setup = json.loads((DEMO / "setup.json").read_text())
+
+    # Returns the lines other than rows and headings, with single spaces.
+    def order(budget, exit_code, block_count):
+        setup["server"]["budget"] = budget
+        pathlib.Path("order.json").write_text(json.dumps(setup))
+        plan = finish(start(server, "order.json", "2027-01-07", "--order", "--every", "1"), exit_code)
+        assert check_every_minute(plan, setup["site"]) == 20 * block_count
+        lines = [" ".join(line.split()) for line in plan.splitlines()[1:]]
+        return [line for line in lines if not re.match(r"$|UTC |\d\d:\d\d |.*:$", line)]
+
+    assert order(8, 0, 2) == [
+        "02:05-02:25 Demo Slow (20 min)",
+        "09:52-10:12 Demo Fast (20 min)",
+        "Demo South no window of 20 min",
+        "02:05-09:05 Demo Fast the order doesn't need it",
+        "11:05-13:01 Demo Fast the order doesn't need it",
+        "Requests: 5 of 8",
+    ]
+    assert order(4, 1, 2) == [
+        "02:05-02:25 Demo Slow (20 min)",
+        "09:45-10:05 Demo Fast (20 min)",
+        "Demo South no window of 20 min",
+        "02:05-09:05 Demo Fast the order doesn't need it",
+        "10:05-11:05 Demo Fast the request budget ran out",
+        "11:05-13:01 Demo Fast the order doesn't need it",
+        "Requests: 4 of 4",
+    ]
+    assert order(3, 1, 1) == [
+        "02:05-02:25 Demo Slow (20 min)",
+        "Demo Fast positions are missing",
+        "Demo South no window of 20 min",
+        "02:05-04:05 Demo Fast the order doesn't need it",
+        "04:05-13:01 Demo Fast the request budget ran out",
+        "Requests: 3 of 3",
+    ]
+    assert len(server.arrivals) == 5 + 4 + 3 and server.refusals == 0
 
 
 # Writes large.json, and returns a server for its 100 targets, which never set.
@@ -124,3 +165,4 @@ def a_plan_that_waits_to_be_read_holds_up_no_other_run(port):
 three_demo_runs_at_once(int(os.environ["PORT"]))
 many_targets_in_the_longest_night_at_the_finest_step(int(os.environ["PORT"]) + 1)
 a_plan_that_waits_to_be_read_holds_up_no_other_run(int(os.environ["PORT"]) + 2)
+the_demo_in_order(int(os.environ["PORT"]) + 3)
