@@ -13,13 +13,22 @@ pub type SlewMinutes = Int where 0 <= it <= 24 * 60
 pub type Cost = Int where 0 <= it <= max_cost
 pub const max_cost = 1_000_000 * 1_000_000_000
 
+// The cost of some of a night's minutes.
+type Total = Int where 0 <= it <= max_total
+const max_total = 24 * 60 * max_cost
+
+// A Total, or `no_fit`, which is more than any three of those. That keeps branches out of the loops
+// that take most of the time.
+type BlockTotal = Int where 0 <= it <= no_fit
+const no_fit = 3 * max_total + 1
+
 // What a target asks of the night. `totals` has the cost of its block at each start where that
 // fits.
-pub type Wish { pub readonly length: BlockMinutes, totals: List<Int?> }
+pub type Wish { pub readonly length: BlockMinutes, totals: List<BlockTotal> }
 
 // `costs` has none for each minute that the target can't use.
 pub fn Wish.new(length: BlockMinutes, costs: [Cost?]) -> Wish {
-  var totals = List<Int?>.filled(costs.size, none), total = 0, usable_from = 0
+  var totals = List<BlockTotal>.filled(costs.size, no_fit), total = 0, usable_from = 0
   for minute, entry in costs {
     some(cost) = entry else {
       total = 0
@@ -39,10 +48,10 @@ pub fn Wish.new(length: BlockMinutes, costs: [Cost?]) -> Wish {
 }
 
 fn Wish.fits_at(self, start: Int) -> Bool {
-  0 <= start < @totals.size and @totals[start] is not none
+  0 <= start < @totals.size and @totals[start] <= max_total
 }
 
-pub fn Wish.fits_alone(self) -> Bool { @totals.any(total => total is not none) }
+pub fn Wish.fits_alone(self) -> Bool { @totals.any(total => total <= max_total) }
 
 // `target` is an index of the wishes.
 pub data Block { target: Size, interval: Interval }
@@ -51,23 +60,21 @@ pub data Block { target: Size, interval: Interval }
 // Returns the blocks in time order.
 pub fn arrange(wishes: [Wish], slew: SlewMinutes, minute_count: Size) -> List<Block> {
   var sequence = List<Size>(), places = places_in(sequence, wishes, slew, minute_count)
+  free = List<Total>.filled(minute_count + slew + 1, 0)
+  var tables = Tables { before: [free], after: [free] }
   for target, wish in wishes {
-    place = best_place(places, wish, slew) else continue
-    sequence.insert(place, target)
+    at = best_place(places, tables, wish, slew) else continue
+    sequence.insert(at, target)
     places = places_in(sequence, wishes, slew, minute_count)
+    tables.add_block(at, sequence, wishes, slew, places)
   }
 
-  timetable(sequence, wishes, slew, places)
+  timetable(sequence, wishes, slew, tables)
 }
 
 // The blocks before a place can leave the telescope ready by `earliest`, and those after it can
-// wait until `latest`. The tables have an entry for each minute from one to the other, inclusive.
-type Place {
-  earliest: Int,
-  latest: Int,
-  before: List<Int> = [],  // the least cost of the earlier blocks, if it's ready by then
-  after: List<Int> = [],   // the least cost of the later blocks, if none starts until then
-}
+// wait until `latest`.
+data Place { earliest: Int, latest: Int }
 
 fn places_in(
   sequence: [Size],
@@ -87,20 +94,8 @@ fn places_in(
     places[i].latest = wish.last_start(places[i + 1].latest - slew - wish.length)
   }
 
-  places[0].before = List.filled(places[0].width(), 0)
-  for i, target in sequence {
-    places[i + 1].before = costs_before(places[i + 1], places[i], wishes[target], slew)
-  }
-
-  places[sequence.size].after = List.filled(places[sequence.size].width(), 0)
-  for i, target in reverse sequence {
-    places[i].after = costs_after(places[i], places[i + 1], wishes[target], slew)
-  }
-
   places
 }
-
-fn Place.width(self) -> Int { @latest - @earliest + 1 }
 
 fn Wish.first_start(self, from: Int) -> Int {
   for start in from..@totals.size {
@@ -118,57 +113,102 @@ fn Wish.last_start(self, until: Int) -> Int {
   panic("each block in the sequence fits")
 }
 
-// `wish` is for the block between the two places.
-fn costs_before(place: Place, previous: Place, wish: Wish, slew: SlewMinutes) -> List<Int> {
-  var costs = List.filled(place.width(), 0), least = Int.max_value()
-  for i in 0..costs.size {
-    start = place.earliest + i - slew - wish.length
-    if wish.totals[start] is some(total) {
-      least = min(least, previous.before[start - previous.earliest] + total)
-    }
-
-    costs[i] = least
-  }
-
-  costs
+// Each has a row for each place, by minute, which is only right from its earliest to its latest.
+type Tables {
+  before: List<List<Total>>,  // the least cost of the earlier blocks, to be ready by that minute
+  after: List<List<Total>>,   // the least cost of the later blocks, if none starts before it
 }
 
-fn costs_after(place: Place, next: Place, wish: Wish, slew: SlewMinutes) -> List<Int> {
-  var costs = List.filled(place.width(), 0), least = Int.max_value()
-  for i in reverse 0..costs.size {
-    start = place.earliest + i
-    if wish.totals[start] is some(total) {
-      least = min(least, total + next.after[start + wish.length + slew - next.earliest])
-    }
-
-    costs[i] = least
+// Brings the tables up to date with a new block at `at`. Only the rows that count it change.
+fn Tables.add_block(
+  edit self,
+  at: Size,
+  sequence: [Size],
+  wishes: [Wish],
+  slew: SlewMinutes,
+  places: [Place],
+) {
+  @before.insert(at, @before[at])
+  for i in at..sequence.size {
+    wish = wishes[sequence[i]]
+    Place { earliest, latest } = places[i + 1]
+    turn = wish.length + slew
+    fill_forward(
+      edit @before[i + 1][earliest..latest + 1],
+      @before[i][earliest - turn..],
+      wish.totals[earliest - turn..],
+    )
   }
 
-  costs
+  @after.insert(at, @after[at])
+  for i in reverse 0..at + 1 {
+    wish = wishes[sequence[i]]
+    Place { earliest, latest } = places[i]
+    fill_backward(
+      edit @after[i][earliest..latest + 1],
+      @after[i + 1][earliest + wish.length + slew..],
+      wish.totals[earliest..],
+    )
+  }
+}
+
+// Sets each item of `row` to the least sum of the other two, at that index or an earlier one.
+fn fill_forward(edit row: [Total], others: [Total], totals: [BlockTotal]) {
+  require others.size >= row.size and totals.size >= row.size
+
+  var least: Total = max_total
+  for i in 0..row.size {
+    least = min(least, others[i] + totals[i])
+    row[i] = least
+  }
+}
+
+// The same, at that index or a later one.
+fn fill_backward(edit row: [Total], others: [Total], totals: [BlockTotal]) {
+  require others.size >= row.size and totals.size >= row.size
+
+  var least: Total = max_total
+  for i in reverse 0..row.size {
+    least = min(least, others[i] + totals[i])
+    row[i] = least
+  }
 }
 
 // Returns the place where a new block makes the whole night cost least, and the later in a tie.
-fn best_place(places: [Place], wish: Wish, slew: SlewMinutes) -> Size? {
-  var best: Size? = none, least = 0
+fn best_place(places: [Place], tables: Tables, wish: Wish, slew: SlewMinutes) -> Size? {
+  var best: Size? = none, least = Int.max_value()
+  turn = wish.length + slew
   for at, place in places {
-    for i in 0..place.width() - wish.length - slew {
-      total = wish.totals[place.earliest + i] else continue
-      cost = place.before[i] + total + place.after[i + wish.length + slew]
-      if best is none or cost <= least {
-        best = at
-        least = cost
-      }
+    Place { earliest, latest } = place
+    if latest - earliest < turn { continue }
+    cost = least_sum(
+      tables.before[at][earliest..],
+      wish.totals[earliest..latest - turn + 1],
+      tables.after[at][earliest + turn..],
+    ) else continue
+    if cost <= least {
+      best = at
+      least = cost
     }
   }
 
   best
 }
 
-fn timetable(sequence: [Size], wishes: [Wish], slew: SlewMinutes, places: [Place]) -> List<Block> {
+// Returns the least sum of the three at one index, or none if the block fits at none.
+simd fn least_sum(before: [Total], totals: [BlockTotal], after: [Total]) -> Int? {
+  require before.size >= totals.size and after.size >= totals.size
+
+  var least = Int.max_value()
+  for i in 0..totals.size { least = min(least, before[i] + totals[i] + after[i]) }
+  if least < no_fit { least } else { none }
+}
+
+fn timetable(sequence: [Size], wishes: [Wish], slew: SlewMinutes, tables: Tables) -> List<Block> {
   var blocks = List<Block>(), ready = 0
   for i, target in sequence {
     wish = wishes[target]
-    start = best_start(ready, places[i], places[i + 1], wish, slew)
+    start = best_start(ready, wish, slew, tables.after[i], tables.after[i + 1])
     blocks.push(Block { target, interval: Interval { start, end: start + wish.length } })
     ready = start + wish.length + slew
   }
@@ -176,12 +216,18 @@ fn timetable(sequence: [Size], wishes: [Wish], slew: SlewMinutes, places: [Place
   blocks
 }
 
-// Returns the first start from `ready` on at which this block and the later ones cost least.
-fn best_start(ready: Int, place: Place, next: Place, wish: Wish, slew: SlewMinutes) -> Int {
-  for start in ready..=place.latest {
-    total = wish.totals[start] else continue
-    cost = total + next.after[start + wish.length + slew - next.earliest]
-    if cost == place.after[ready - place.earliest] { return start }
+// Returns the first start from `ready` on at which a block and the later ones cost least. `with_it`
+// and `after_it` are the rows of `after` on either side of the block.
+fn best_start(
+  ready: Int,
+  wish: Wish,
+  slew: SlewMinutes,
+  with_it: [Total],
+  after_it: [Total],
+) -> Int {
+  for start in ready..wish.totals.size {
+    if not wish.fits_at(start) { continue }
+    if wish.totals[start] + after_it[start + wish.length + slew] == with_it[ready] { return start }
   }
 
   panic("some start has the least cost")

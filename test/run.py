@@ -162,7 +162,29 @@ def a_plan_that_waits_to_be_read_holds_up_no_other_run(port):
         assert paged.stdout.read().count("(1440 min)") == 100
 
 
+def many_fast_targets_in_order_in_the_longest_night(port):
+    # Each circles the sky every 15 days, so it's at its southernmost in the night of 2027-06-21.
+    asteroids = {f"A{i}": (i * 3.6, -60, 1) for i in range(100)}
+    server = serve(port, asteroids=asteroids, max_requests=1000)
+    setup = {
+        "site": {"latitude": -86, "longitude": 0},
+        "limits": {"max_airmass": 1e300, "min_moon_separation": 0},
+        "targets": list(asteroids),
+        "server": {"max_requests": 1000, "window_seconds": 2},
+        "tolerance_arcsec": 1,
+        "block_minutes": 10,
+    }
+    # With nothing left after the coarse requests, the order is worked out for span after span.
+    for budget, exit_code, block_count in (1000, 0, 100), (100, 1, 0):
+        setup["server"]["budget"] = budget
+        pathlib.Path("large.json").write_text(json.dumps(setup))
+        plan = finish(start(server, "large.json", "2027-06-21", "--order"), exit_code, seconds=30)
+        assert plan.count("(10 min)") == block_count, plan
+        assert plan.count("positions are missing") == 100 - block_count, plan
+
+
 three_demo_runs_at_once(int(os.environ["PORT"]))
 many_targets_in_the_longest_night_at_the_finest_step(int(os.environ["PORT"]) + 1)
 a_plan_that_waits_to_be_read_holds_up_no_other_run(int(os.environ["PORT"]) + 2)
 the_demo_in_order(int(os.environ["PORT"]) + 3)
+many_fast_targets_in_order_in_the_longest_night(int(os.environ["PORT"]) + 4)
