@@ -69,25 +69,11 @@ fn fetch_tracks(edit server: Ephemeris, setup: Setup, night: Night) -> List<Trac
   )
 }
 
-// Each of the setup's targets is scheduled by the setup's own limits and tolerance.
-spec fn follows(setup: Setup, night: Night, targets: [Target]) -> Bool {
-  targets.size == setup.targets.size and every i, target in targets {
-    target.name == setup.targets[i].name()
-      and target.track.minutes.size == night.minutes.size
-      and identical(target.track.tolerance, setup.tolerance_arcsec / 3600.0)
-      and target.is_scheduled_by(night, setup.limits)
-  }
-}
+fn fetch_for_order(edit server: Ephemeris, setup: Setup, night: Night) -> (List<Track>, Agenda?) {
+  claim result.1 is not none and orders_tracks(setup, night, result.0, result.1)
 
-fn plan_targets(edit server: Ephemeris, setup: Setup, night: Night) -> List<Target> {
-  claim follows(setup, night, result)
-
-  targets_of(setup, night, fetch_tracks(edit server, setup, night))
-}
-
-fn plan_order(edit server: Ephemeris, setup: Setup, night: Night) -> (List<Target>, Agenda?) {
-  (tracks, settled) = agenda.settle(
-    setup.targets.map(entry => setup.block_length(entry)),
+  (tracks, ordered) = agenda.settle(
+    setup.block_lengths(),
     setup.slew_minutes,
     night,
     setup.limits,
@@ -96,11 +82,63 @@ fn plan_order(edit server: Ephemeris, setup: Setup, night: Night) -> (List<Targe
     (target, grid) => server.positions(query_for(setup.targets[target].name(), night, grid)),
   )
 
-  (targets_of(setup, night, tracks), settled)
+  (tracks, ordered)
 }
 
-fn targets_of(setup: Setup, night: Night, tracks: [Track]) -> List<Target> {
-  List.filled_by(tracks.size, i => Target(setup.targets[i].name(), tracks[i], night, setup.limits))
+// Each of the setup's targets is scheduled by the setup's own limits and tolerance.
+spec fn follows(setup: Setup, night: Night, targets: [Target]) -> Bool {
+  opaque
+
+  targets.size == setup.targets.size and every i, target in targets {
+    target.name == setup.targets[i].name()
+      and target.track.minutes.size == night.minutes.size
+      and identical(target.track.tolerance, setup.tolerance_arcsec / 3600.0)
+      and target.is_scheduled_by(night, setup.limits)
+  }
+}
+
+// Any agenda is right for these targets' tracks, by the setup's own lengths, slew and limits.
+spec fn orders(setup: Setup, night: Night, targets: [Target], ordered: Agenda?) -> Bool {
+  opaque
+
+  any tracks: [Track] {
+    tracks.size == targets.size
+      and (every i, target in targets { identical(target.track, tracks[i]) })
+      and orders_tracks(setup, night, tracks, ordered)
+  }
+}
+
+spec fn orders_tracks(setup: Setup, night: Night, tracks: [Track], ordered: Agenda?) -> Bool {
+  opaque
+
+  if ordered is some(settled) {
+    settled.is_right_for(tracks, setup.block_lengths(), setup.slew_minutes, night, setup.limits)
+  }
+}
+
+fn plan_targets(
+  edit server: Ephemeris,
+  setup: Setup,
+  night: Night,
+  is_ordered: Bool,
+) -> (List<Target>, Agenda?) {
+  claim follows(setup, night, result.0)
+  claim (result.1 is not none) == is_ordered and orders(setup, night, result.0, result.1)
+
+  (tracks, ordered): (List<Track>, Agenda?) = if is_ordered {
+    fetch_for_order(edit server, setup, night)
+  } else {
+    (fetch_tracks(edit server, setup, night), none)
+  }
+
+  targets = List.filled_by(
+    tracks.size,
+    i => Target(setup.targets[i].name(), tracks[i], night, setup.limits),
+  )
+  prove every i, target in targets { identical(target.track, tracks[i]) }
+  prove orders_tracks(setup, night, tracks, ordered)
+  prove orders(setup, night, targets, ordered)
+  (targets, ordered)
 }
 
 // If the server's wait or its limit left spans unrefined, says when to try again.
@@ -119,6 +157,9 @@ fn run(setup: Setup, options: Options) -> u8 {
   }
 
   claim before report.night_plan(night, targets, _, _) { follows(setup, night, targets) }
+  claim before report.night_plan(night, targets, _, ordered) {
+    (ordered is not none) == options.order and orders(setup, night, targets, ordered)
+  }
 
   // That plan is what's printed, and the exit code is 0 only if it has no unrefined minute, apart
   // from those that an order doesn't need.
@@ -164,19 +205,18 @@ fn run(setup: Setup, options: Options) -> u8 {
   budget = setup.server.budget
   pacer = Pacer.open(web.site(url), setup.server.rate_limit(), history.state_folder())
   var server = Ephemeris(pacer, setup.site, budget)
-  (targets, ordered): (List<Target>, Agenda?) = if options.order {
-    plan_order(edit server, setup, night)
-  } else {
-    (plan_targets(edit server, setup, night), none)
-  }
-
+  (targets, ordered) = plan_targets(edit server, setup, night, options.order)
   request_count = budget - server.requests_left
   report_next_request(server, targets)
   server.close()
 
   plan = report.night_plan(night, targets, options.row_minutes, ordered)
   io.write_stdout("{plan}\nRequests: {request_count} of {budget}\n")
-  if targets.any(target => target.track.has_failed_span()) { exit_unrefined } else { 0 }
+  is_complete = targets.all(target => {
+    if options.order { not target.track.has_failed_span() } else { target.track.gaps().is_empty() }
+  })
+
+  if is_complete { 0 } else { exit_unrefined }
 }
 
 fn main() -> u8 {

@@ -68,6 +68,15 @@ pub fn fetch_into(
   claim track.minutes.size == old track.minutes.size
   claim identical(track.tolerance, old track.tolerance)
 
+  // It only touches the grid's minutes.
+  claim every minute, coverage in track.minutes {
+    grid.start <= minute < grid.end() or coverage == (old track.minutes)[minute]
+  }
+
+  claim every span in result {
+    grid.start <= span.interval.start and span.interval.end <= grid.end()
+  }
+
   positions = fetch() catch reason {
     track.give_up(Interval { start: grid.start, end: grid.end() }, reason)
     return []

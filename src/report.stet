@@ -25,6 +25,17 @@ pub fn night_plan(
     }
   }
 
+  // Each block that's written is one of the agenda's, with its own target.
+  claim before window_text(_, target, window, _) {
+    if agenda is some(ordered) {
+      any block in ordered.blocks {
+        block.interval == window
+          and block.target < targets.size
+          and identical(targets[block.target], target)
+      }
+    }
+  }
+
   var plan = "Dark from {date_and_time(night.start)} to {date_and_time(night.end())} UTC\n"
   plan.add(match agenda {
     some(ordered) => agenda_text(night, targets, ordered, row_minutes)

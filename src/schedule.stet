@@ -54,7 +54,7 @@ pub fn windows(track: Track, night: Night, limits: Limits) -> List<Interval> {
 
 // The minute's position passed the midpoint check, and it keeps to each limit. This doesn't call
 // `allow`, so that a claim would notice a slip there.
-spec fn is_usable(track: Track, night: Night, limits: Limits, minute: Int) -> Bool {
+pub spec fn is_usable(track: Track, night: Night, limits: Limits, minute: Int) -> Bool {
   0 <= minute < track.minutes.size
     and minute < night.minutes.size
     and track.minutes[minute] is :checked(span)

@@ -51,11 +51,16 @@ pub data Setup is Json {
   slew_minutes: SlewMinutes = 2,
 }
 
-pub fn Setup.block_length(self, entry: Entry) -> BlockMinutes {
-  match entry {
+pub fn Setup.block_lengths(self) -> List<BlockMinutes> {
+  claim result.size == @targets.size
+  claim every i, entry in @targets {
+    result[i] == if entry is :timed(timed) { timed.minutes } else { @block_minutes }
+  }
+
+  @targets.map(entry => match entry {
     :plain(_) => @block_minutes
     :timed(timed) => timed.minutes
-  }
+  })
 }
 
 // What's wrong with a setup. A json.Error would hide an unknown name when it's reported, in case

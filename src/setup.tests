@@ -20,8 +20,8 @@ test "what's left out has README.md's defaults" {
 test "a plain name gets block_minutes, and an object its own length" {
   entries = `"A", {"name": "2027 AB", "minutes": 45}], "block_minutes": 7`
   setup = Setup.parse(smallest.replace(`"433 Eros"]`, entries))
-  expect setup.targets.map(entry => "{entry.name()}: {setup.block_length(entry)}")
-    == ["A: 7", "2027 AB: 45"]
+  expect setup.targets.map(entry => entry.name()) == ["A", "2027 AB"]
+  expect setup.block_lengths() == [7, 45]
 }
 
 test "a mistake is refused, with where it is" {

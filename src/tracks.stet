@@ -48,6 +48,12 @@ pub fn Track.accept(edit self, span: Span) -> Bool {
 }
 
 pub fn Track.give_up(edit self, interval: Interval, reason: Reason) {
+  claim @minutes.size == old @minutes.size and identical(@tolerance, old @tolerance)
+  claim every minute, coverage in @minutes {
+    coverage
+      == if interval.has(minute) { Coverage.unrefined(reason) } else { (old @minutes)[minute] }
+  }
+
   for minute in interval.start..min(interval.end, @minutes.size) {
     @minutes[minute] = :unrefined(reason)
   }
