@@ -114,8 +114,6 @@ fn Prospect.put_off(edit self, span: Span, night: Night, limits: Limits) {
   @rough.push(span)
   @track.give_up(span.interval, :not_needed)
   for minute in span.interval.start..min(span.interval.end, @costs.size) {
-    invariant @is_current(night, limits)
-
     @costs[minute] = cost_of(span, @track.tolerance, minute, night.minutes[minute], limits)
   }
 }

@@ -52,12 +52,15 @@ fn query_for(target: Str, night: Night, grid: Grid) -> Query {
   }
 }
 
-fn fetch_tracks(edit server: Ephemeris, setup: Setup, night: Night) -> List<Track> {
-  claim result.size == setup.targets.size
-  claim every track in result {
+spec fn are_tracks_for(setup: Setup, night: Night, tracks: [Track]) -> Bool {
+  tracks.size == setup.targets.size and every track in tracks {
     track.minutes.size == night.minutes.size
       and identical(track.tolerance, setup.tolerance_arcsec / 3600.0)
   }
+}
+
+fn fetch_tracks(edit server: Ephemeris, setup: Setup, night: Night) -> List<Track> {
+  claim are_tracks_for(setup, night, result)
 
   refinement.refine(
     setup.targets.size,
@@ -70,6 +73,7 @@ fn fetch_tracks(edit server: Ephemeris, setup: Setup, night: Night) -> List<Trac
 }
 
 fn fetch_for_order(edit server: Ephemeris, setup: Setup, night: Night) -> (List<Track>, Agenda?) {
+  claim are_tracks_for(setup, night, result.0)
   claim result.1 is not none and orders_tracks(setup, night, result.0, result.1)
 
   (tracks, ordered) = agenda.settle(
@@ -116,6 +120,15 @@ spec fn orders_tracks(setup: Setup, night: Night, tracks: [Track], ordered: Agen
   }
 }
 
+fn targets_of(setup: Setup, night: Night, tracks: [Track]) -> List<Target> {
+  proved require are_tracks_for(setup, night, tracks)
+  claim follows(setup, night, result)
+  claim result.size == tracks.size
+    and every i, target in result { identical(target.track, tracks[i]) }
+
+  List.filled_by(tracks.size, i => Target(setup.targets[i].name(), tracks[i], night, setup.limits))
+}
+
 fn plan_targets(
   edit server: Ephemeris,
   setup: Setup,
@@ -131,11 +144,9 @@ fn plan_targets(
     (fetch_tracks(edit server, setup, night), none)
   }
 
-  targets = List.filled_by(
-    tracks.size,
-    i => Target(setup.targets[i].name(), tracks[i], night, setup.limits),
-  )
-  prove every i, target in targets { identical(target.track, tracks[i]) }
+  targets = targets_of(setup, night, tracks)
+
+  // These steps keep the proofs of `run` quick.
   prove orders_tracks(setup, night, tracks, ordered)
   prove orders(setup, night, targets, ordered)
   (targets, ordered)

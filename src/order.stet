@@ -34,13 +34,8 @@ pub fn Wish.new(length: BlockMinutes, costs: [Cost?]) -> Wish {
 
   var totals = List<BlockTotal>.filled(costs.size, no_fit), total = 0, usable_from = 0
   for minute, entry in costs {
-    invariant 0 <= usable_from <= minute and totals.size == costs.size
     invariant usable_from == 0 or costs[usable_from - 1] is none
     invariant every i in usable_from..minute { costs[i] is not none }
-    invariant every start, so_far in totals {
-      (so_far <= max_total)
-        == (start + length <= minute and has_costs(costs, start, start + length))
-    }
 
     some(cost) = entry else {
       total = 0
@@ -271,16 +266,13 @@ fn best_place(places: [Place], tables: Tables, wish: Wish, slew: SlewMinutes) ->
   var best: Size? = none, least = Int.max_value()
   turn = wish.length + slew
   for at, place in places {
+    // The first place with room is always taken, until a better one is found.
     invariant best is not none or every tried in places[..at] { not tried.has_room(wish, slew) }
     invariant best is not none or least == Int.max_value()
 
     Place { earliest, latest } = place
     if latest - earliest < turn { continue }
     totals = wish.totals[earliest..latest - turn + 1]
-    prove every start in earliest..latest - turn + 1 {
-      wish.totals[start] == totals[start - earliest]
-    }
-
     cost = least_sum(tables.before[at][earliest..], totals, tables.after[at][earliest + turn..])
       else continue
     if cost <= least {

@@ -88,7 +88,6 @@ proof fn cost_means_usable(cost: Cost?, track: Track, night: Night, limits: Limi
       if limits.allow(sight) {
         prove sight.worst_airmass() <= limits.max_airmass
         prove sight.worst_moon_separation() >= limits.min_moon_separation
-        prove every obstacle in limits.horizon { not obstacle.may_hide(sight) }
         prove schedule.is_usable(track, night, limits, minute)
       }
     }
@@ -177,8 +176,6 @@ proof fn blocks_are_workable(
   }
 
   claim is_workable(blocks, tracks, lengths, slew, night, limits)
-
-  prove every block in blocks { is_on_usable(block, tracks[block.target], night, limits) }
 }
 
 proof fn workable_is_timetable(
@@ -193,17 +190,6 @@ proof fn workable_is_timetable(
   claim every other: [Block] {
     if is_workable(other, tracks, lengths, slew, night, limits) {
       order.is_timetable(other, wishes, slew, night.minutes.size)
-    }
-  }
-
-  prove every other: [Block] {
-    if is_workable(other, tracks, lengths, slew, night, limits) {
-      order.is_timetable(other, wishes, slew, night.minutes.size)
-    }
-  } by {
-    prove every block in other { is_on_usable(block, tracks[block.target], night, limits) }
-    prove every block in other {
-      schedule.is_usable(tracks[block.target], night, limits, block.interval.end - 1)
     }
   }
 }
