@@ -3,7 +3,8 @@
 Plans a night of observing fast near-Earth asteroids. It fetches each target's positions at coarse
 steps from an ephemeris server, and fetches a span again wherever a midpoint is too far off the
 interpolation. It then prints the windows in which each target is low enough in airmass and far
-enough from the moon, with positions to point at.
+enough from the moon, with positions to point at. With `--order`, it gives each target one block of
+one telescope's time instead.
 
 ## Running it
 This builds it, and plans a night against a stand-in server with made-up asteroids:
@@ -33,6 +34,59 @@ and is 30 by default. The demo's budget is too small on purpose, so its plan inc
 Positions are J2000, at the start of the minute. Airmass and Moon (in degrees) are the worst in that
 minute. It exits with 0 for a complete plan, 1 for a plan with unrefined spans, and 2 for no plan.
 
+## An order of work
+`--order` gives each target one unbroken block, and spends requests only on those blocks:
+
+    EPHEMERIS_URL=http://127.0.0.1:8765 tmp/main demo/setup.json 2027-01-07 --order
+
+    Dark from 2027-01-08 02:05 to 2027-01-08 13:01 UTC
+
+    02:05-02:25  Demo Slow  (20 min)
+      UTC    RA          Dec        Arcsec/min  Airmass  Moon
+      02:05  23:59:47.3  +30:00:00         3.0     1.09  85.9
+      02:24  23:59:51.7  +30:00:00         3.0     1.12  85.7
+
+    09:52-10:12  Demo Fast  (20 min)
+      UTC    RA          Dec        Arcsec/min  Airmass   Moon
+      09:52  09:42:38.9  +33:13:53       150.0     1.00  152.4
+      10:11  09:46:21.0  +33:04:04       150.0     1.00  151.9
+
+    Left out of the order:
+      Demo South  no window of 20 min
+
+    Unrefined spans, left out of the schedule:
+      02:05-09:05  Demo Fast  the order doesn't need it
+      11:05-13:01  Demo Fast  the order doesn't need it
+
+    Requests: 5 of 8
+
+Targets are taken as they're listed. Each gets a block if one fits in a window of its own, anywhere
+among the blocks that are already there. Those may slide or move to another of their windows, but
+they keep their sequence. Of all the ways that it fits, the planner takes the one with the lowest
+airmass summed over every minute of every block. A tie puts the new block later, and then takes the
+earliest starts.
+
+Every target gets its coarse request. After that, a span is only fetched again if a block is on it,
+and the order is worked out afresh until every block is on checked positions. So when the budget
+runs out, a block moves to checked minutes if it can.
+
+A target that's left out has the first of these reasons that applies:
+- "no room": it would fit by itself.
+- "positions are missing": one of its spans couldn't be refined.
+- "no window of 20 min", with its own length.
+
+The exit code is 1 if a span has any reason but "the order doesn't need it". Otherwise it's 0, even
+if targets are left out.
+
+The order has two limits:
+- A different sequence might sometimes fit more.
+- A window that the coarse positions don't show may be missed.
+
+100 targets usually take a second or two. It takes longer if the fetching stops while many short
+blocks are still on unchecked spans, since the order is worked out again for each span that they
+try. With 100 fast targets and no requests left, a polar night takes 5 to 10 s, and more with a
+smaller `step_minutes`.
+
 ## The setup file
 demo/setup.json is an example. Angles are in degrees, and a field with no default is required.
 
@@ -44,11 +98,13 @@ demo/setup.json is an example. Angles are in degrees, and a field with no defaul
 | `limits.min_moon_separation` | From the moon's center | |
 | `limits.max_sun_altitude` | How low the sun is when it counts as dark | -18 |
 | `limits.horizon` | Obstacles, each hiding the sky below `altitude`, from `from_azimuth` clockwise to `to_azimuth`. North is 0 and east is 90, and 0 to 360 is all the way around. One with equal azimuths, or from 360 to 0, is refused | none |
-| `targets` | Names that the server knows | |
+| `targets` | Names that the server knows, in order of priority. An entry may also give the length of its block, from 1 to 1440, as in `{"name": "2027 AB", "minutes": 45}` | |
 | `server.max_requests`, `server.window_seconds` | The server's limit: so many requests in any window | |
 | `server.budget` | The most requests for one run, retries included | |
 | `step_minutes` | The length of a coarse span | 60 |
 | `tolerance_arcsec` | How far off the interpolation a midpoint may be | 10 |
+| `block_minutes` | With `--order`, the length of a plain name's block, from 1 to 1440 | 20 |
+| `slew_minutes` | With `--order`, the least time between blocks, from 0 to 1440 | 2 |
 
 The times of recent requests, and any wait that the server asked for, are kept in
 ~/.local/state/asteroid-planner (or under XDG_STATE_HOME or LOCALAPPDATA), so that both hold from
@@ -87,11 +143,16 @@ Proved, and where each proof stops:
   night, are only tested.
 - **Unrefined spans.** Every minute of a window is in a span whose measured miss is within your
   tolerance. A target's list of unrefined spans covers exactly the minutes that have no checked
-  position, and a run that prints a plan exits with 0 exactly when there are none. Measuring the
-  miss is only tested.
+  position, and a run that prints a plan exits with 0 exactly when there are none, apart from any
+  that an order doesn't need. Measuring the miss is only tested.
+- **The order.** Any two blocks are at least `slew_minutes` apart, and each is exactly as long as
+  your setup asks. Every minute of a block keeps to your limits on a checked position, as a window's
+  does. Each target either has one block or is listed as left out. It's only left out if no times
+  on checked minutes make room for it among the blocks of those listed before it, in their sequence.
+  That the order has the lowest airmass, its ties, and the reasons that it gives are only tested.
 - **The printed plan.** It's written from that schedule. Each window in it is one of its target's,
-  and each row is for a minute of its window. The text itself is only tested, as is that it leaves
-  out no window or unrefined span.
+  each block is one of the order's, and each row is for a minute of its window or block. The text
+  itself is only tested, as is that it leaves out no window, block, target or unrefined span.
 - **Zero hours.** A difference in right ascension is always from -12 to 12 hours and leads to the
   right place. An interpolated position is on the short way between the two samples around it, and
   is the sample itself at a sample's time.
@@ -122,6 +183,9 @@ Only tested:
   generated flybys, and can't hold for a wobble that's faster than the samples.
 - Whole printed plans. For generated sites, dates and setups, each minute is compared with where the
   target really is, by the planner's own astronomy. One script checks altitudes by other formulas.
+- The order that's chosen, the spans that are fetched for it and each reason that's given. They're
+  compared with a slow model that tries every timetable, on generated nights of up to 20 minutes.
+  That the fetching ends, and never panics, is only tested too.
 - That every window at the server stays within its limit, with late and lost requests, kills, disk
   failures, reruns with other limits and several runs at once. That includes what the history on
   disk holds.
