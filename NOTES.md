@@ -1,7 +1,10 @@
 # Notes
 
 ## Open questions
-None.
+- **Once the fetching has stopped, may the order give up several spans at a time?** It gives up one,
+  and is then worked out afresh, as the ticket says. With 100 fast targets, short blocks and a spent
+  budget, that can take longer than the few seconds that the ticket allows (see README.md). Giving
+  up every block's span at once should be much quicker, but could change the reasons and the order.
 
 ## Rules that must always hold
 1. In every minute that I'm told to observe, the target is within my airmass limit, above my
@@ -47,7 +50,7 @@ None.
 - Every target gets its coarse request, in the setup's order, before any span is fetched again. Then
   the spans with the most minutes that look observable go first. With `--order`, only a span that a
   block is on is fetched again: the first-listed target's, and of those the earliest.
-- The order judges an unchecked span by its latest positions, with the same margins as a checked one.
+- The order judges an unchecked span by its latest positions, with a checked span's margins.
 - Once the fetching has stopped, a block still tries one unchecked span after another. Each that it
   tries is reported with the reason for the stop, and the rest as "the order doesn't need it".
 - A request that gets a 408, a 429, a 5xx or no answer within 20 s is tried three times in all. Any

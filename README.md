@@ -84,8 +84,8 @@ The order has two limits:
 
 100 targets usually take a second or two. It takes longer if the fetching stops while many short
 blocks are still on unchecked spans, since the order is worked out again for each span that they
-try. With 100 fast targets and no requests left, a polar night takes 5 to 10 s, and more with a
-smaller `step_minutes`.
+try. With 100 fast targets and no requests left, a polar night takes 5 to 10 s. If even
+two-minute spans fail the check, and every block is one minute, it takes minutes.
 
 ## The setup file
 demo/setup.json is an example. Angles are in degrees, and a field with no default is required.
