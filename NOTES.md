@@ -1,10 +1,10 @@
 # Notes
 
 ## Open questions
-- **Once the fetching has stopped, may the order give up several spans at a time?** It gives up one,
-  and is then worked out afresh, as the ticket says. With 100 fast targets, short blocks and a spent
-  budget, that can take longer than the few seconds that the ticket allows (see README.md). Giving
-  up every block's span at once should be much quicker, but could change the reasons and the order.
+- **Which way should the rate go if a target moves over 12 hours of right ascension between two
+  rows?** That takes a pass near a pole or a very close flyby, and a large `--every`. It goes the
+  short way, as rule 2 says, so it reaches the next row but runs against the target's own motion. A
+  smaller `--every` mends that.
 
 ## Rules that must always hold
 1. In every minute that I'm told to observe, the target is within my airmass limit, above my
@@ -25,6 +25,10 @@
 9. Every minute of a block keeps to my limits, on positions that were checked.
 10. A target is only left out of the order if it doesn't fit, on checked minutes, among the blocks
     of those listed before it. Those may slide or change windows, but they keep their sequence.
+11. If I start at a row's position and follow its rates until the next row's time, I'm at that row's
+    position, apart from rounding.
+12. `--rates` only adds its two columns. The rest of the plan, the requests and the exit code are
+    the same without it.
 
 ## Other rules
 - The planner speaks only its own protocol, so a public service such as JPL Horizons needs an
@@ -51,8 +55,13 @@
   the spans with the most minutes that look observable go first. With `--order`, only a span that a
   block is on is fetched again: the first-listed target's, and of those the earliest.
 - The order judges an unchecked span by its latest positions, with a checked span's margins.
-- Once the fetching has stopped, a block still tries one unchecked span after another. Each that it
-  tries is reported with the reason for the stop, and the rest as "the order doesn't need it".
+- Once the fetching has stopped, the order gives up one span at a time, and is worked out afresh
+  after each. Each span that a block tries is reported with the reason for the stop, and the rest as
+  "the order doesn't need it".
+- Rates are worked out from the positions before they're rounded for printing, which are whole
+  milliarcseconds. Each is rounded to the nearest, with a half going away from zero. Every rate has
+  a sign, and one that rounds to zero has a plus.
+- A change of exactly 12 hours of right ascension between two rows counts as west.
 - A request that gets a 408, a 429, a 5xx or no answer within 20 s is tried three times in all. Any
   other failure isn't retried. Either way its span is reported as unrefined, and the run goes on.
 - A try that can't connect counts in the budget and the window. Only a request that's held back is
