@@ -14,8 +14,9 @@ import ./ephemeris { Ephemeris, Query }
 import ./history
 import ./night { Evening, Night }
 import ./pacing { Pacer }
+import ./pointings { RowMinutes }
 import ./refinement { Grid }
-import ./report { RowMinutes }
+import ./report
 import ./schedule { Target }
 import ./setup { Setup }
 import ./spans

@@ -5,10 +5,9 @@ import ./agenda { Agenda, Omission }
 import ./equatorial { Declination, RightAscension, separation }
 import ./intervals { Interval }
 import ./night { Night }
+import ./pointings { Pointing, RowMinutes, pointings_for }
 import ./schedule { Target }
 import ./tracks { Track }
-
-pub type RowMinutes = Int where 1 <= it
 
 // Returns the agenda's blocks, or every window if there's no agenda, and then what couldn't be
 // scheduled. Each has a row to point the telescope by every `row_minutes`.
@@ -98,15 +97,13 @@ fn why(omission: Omission) -> Text {
 }
 
 fn window_text(night: Night, target: Target, window: Interval, row_minutes: RowMinutes) -> Text {
-  claim before pointing_row(_, track, minute) {
-    identical(track, target.track) and window.has(minute)
+  claim before pointing_row(_, track, pointing) {
+    identical(track, target.track) and window.has(pointing.minute)
   }
 
   var rows: List<List<Text>> = [["UTC", "RA", "Dec", "Arcsec/min", "Airmass", "Moon"]]
-  for minute in window.start..window.end {
-    if (minute - window.start) % row_minutes == 0 or minute == window.end - 1 {
-      rows.push(pointing_row(night, target.track, minute))
-    }
+  for pointing in pointings_for(target.track, window, row_minutes) {
+    rows.push(pointing_row(night, target.track, pointing))
   }
 
   heading = "\n{period(night, window)}  {target.name}  ({window.length()} min)\n"
@@ -114,10 +111,10 @@ fn window_text(night: Night, target: Target, window: Interval, row_minutes: RowM
 }
 
 // The position is for the start of the minute. The airmass and the moon are its worst.
-fn pointing_row(night: Night, track: Track, minute: Int) -> List<Text> {
+fn pointing_row(night: Night, track: Track, pointing: Pointing) -> List<Text> {
+  Pointing { minute, position, .. } = pointing
   (:checked(span), some(sight)) = (track.minutes[minute], schedule.sight_at(track, night, minute))
     else panic("a scheduled minute was checked")
-  position = span.position_at(60 * minute)
   [
     clock_time(night.time_of(minute)),
     format_ra(position.ra),
