@@ -16,7 +16,7 @@ import ./night { Evening, Night }
 import ./pacing { Pacer }
 import ./pointings { RowMinutes }
 import ./refinement { Grid }
-import ./report
+import ./report { Layout }
 import ./schedule { Target }
 import ./setup { Setup }
 import ./spans
@@ -35,6 +35,7 @@ data Options {
   evening: Evening,              // the date of the evening at the site, as in 2027-01-07
   row_minutes: RowMinutes = 30,  // the minutes between the positions that are printed
   order: Bool,                   // give each target one block of one telescope's time
+  rates: Bool,                   // add the rates to set on a mount, for each axis
 }
 
 Options is cli.Cli {
@@ -222,7 +223,8 @@ fn run(setup: Setup, options: Options) -> u8 {
   report_next_request(server, targets)
   server.close()
 
-  plan = report.night_plan(night, targets, options.row_minutes, ordered)
+  layout = Layout { row_minutes: options.row_minutes, has_rates: options.rates }
+  plan = report.night_plan(night, targets, layout, ordered)
   io.write_stdout("{plan}\nRequests: {request_count} of {budget}\n")
   is_complete = targets.all(target => {
     if options.order { not target.track.has_failed_span() } else { target.track.gaps().is_empty() }

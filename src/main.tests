@@ -7,9 +7,9 @@ import server/scenarios {
   CommandResult, FakeResponse, HostProcess, PeerRequest, Peers, main_host, move_clock, peer_address,
   read_file, run_command, set_disk_fault, set_peer, start_command, wait, write_file,
 }
-import ./equatorial { degrees_between, mas_per_degree, separation }
+import ./equatorial { Position, degrees_between, mas_per_degree, separation }
 import ./frames { Site, altitude, azimuth }
-import ./helpers { Flyby, FlybyDraw, Thousandths, busiest_window, date, moment }
+import ./helpers { Flyby, FlybyDraw, Thousandths, busiest_window, date, moment, position }
 import ./limits { Limits, Obstacle, has_width }
 import ./printed { Printed, Row }
 import ./setup { Server, TimedEntry }
@@ -25,15 +25,24 @@ const usual_flybys: Map<Text, Flyby> = Map.of_pairs([
   ("Southern", Flyby { ra: 100.0, dec: -70.0, minute: 0.0, minutes_to_45: 1e6 }),
 ])
 
+// Each coordinate is a + bm + cm² degrees, where m is the time in minutes.
+data Curve { ra: [F64; 3], dec: [F64; 3] }
+
+fn Curve.position_at(self, second: Int) -> Position {
+  m = F64(second) / 60.0
+  position(@ra[0] + @ra[1] * m + @ra[2] * m * m, @dec[0] + @dec[1] * m + @dec[2] * m * m)
+}
+
 data Answer { status: Int, retry_after: Int? = none }
 
 fn Answer.asked_wait(self, window: Duration) -> Duration? {
   if @retry_after is some(seconds) { 1s * seconds } else if @status == 429 { window } else { none }
 }
 
-// The flybys count their minutes from `epoch`.
+// The flybys and the curves count their minutes from `epoch`.
 shared type FakeServer {
   flybys: Map<Text, Flyby> = usual_flybys,
+  curves: Map<Text, Curve> = Map(),
   epoch: Moment = moment("2027-01-08T00:00:00Z"),
   max_requests: Int = 3,
   window: Duration = 1m,
@@ -59,11 +68,12 @@ FakeServer is Peers {
     if answer.retry_after is some(seconds) { headers.push(("retry-after", "{seconds}")) }
     if answer.status != 200 { return FakeResponse { status: answer.status, headers } }
 
-    flyby = @flybys.get(request.query["target"]) else return FakeResponse { status: 404 }
+    target = request.query["target"]
+    if not @flybys.has(target) and not @curves.has(target) { return FakeResponse { status: 404 } }
     step = request.query["step"].to_int() else panic("the step is a number")
     count = request.query["count"].to_int() else panic("the count is a number")
     start = moment(request.query["start"])
-    rows = List.filled_by(count, i => row(flyby, @epoch, start + 1s * step * i))
+    rows = List.filled_by(count, i => @row(target, start + 1s * step * i))
     FakeResponse { headers, body: json.object().raw_list("positions", rows).finish() }
   }
 }
@@ -74,8 +84,13 @@ fn FakeServer.allowed_from(self) -> Moment {
   max(@asked_until, Moment.from_ms(oldest) + @window)
 }
 
-fn row(flyby: Flyby, epoch: Moment, at: Moment) -> Text {
-  position = flyby.position_at((at - epoch).seconds())
+fn FakeServer.row(self, target: Str, at: Moment) -> Text {
+  second = (at - @epoch).seconds()
+  position = match @curves.get(target) {
+    some(curve) => curve.position_at(second)
+    none => @flybys[target].position_at(second)
+  }
+
   json.object()
     .put("time", time.format(at))
     .put("ra", F64(position.ra) / F64(mas_per_degree))
@@ -486,10 +501,14 @@ test "a printed plan is true of the real sky, whatever the setup" (
 
 // ## An order of work
 
-// Runs with --order, on the usual setup with these entries, and other fields that end in a comma.
-fn order_of(entries: Str, fields: Str = "", variables: Str = "") -> CommandResult {
+// Writes the usual setup with these entries, and other fields that end in a comma.
+fn write_setup(entries: Str, fields: Str = "") {
   setup = setup_file([], 8).replace(`"targets":[]`, "{fields} \"targets\": [{entries}]")
   write_file("setup.json", setup)
+}
+
+fn order_of(entries: Str, fields: Str = "", variables: Str = "") -> CommandResult {
+  write_setup(entries, fields)
   run_command("{variables}setup.json 2027-01-07 --order")
 }
 
@@ -618,6 +637,99 @@ test "a printed order is true of the real sky, whatever the setup" (
 
     expect printed.rows.size == blocks.sum(block => block.end - block.start)
     for shown in printed.rows { expect_true_row(printed, setup, shown) }
+  })
+}
+
+// ## The rates to set on a mount
+
+// The curves count their minutes from when it gets dark.
+fn plan_of_curves(entries: Str, options: Str, fields: Str = "") -> Text {
+  Peers.epoch = moment("2027-01-08T02:05:00Z")
+  Peers.curves = Map.of_pairs([
+    ("G", Curve { ra: [325.0, 0.01, 0.0], dec: [30.0, -0.005, 0.0] }),
+    ("H", Curve { ra: [325.0, 0.0, -0.0001], dec: [30.0, 0.0, 0.00005] }),
+    ("S", Curve { ra: [325.0, 0.0, 0.0], dec: [30.0, 0.0, 0.0] }),
+    ("W", Curve { ra: [325.0, -0.000001, 0.0], dec: [30.0, -0.000001, 0.0] }),
+  ])
+
+  write_setup(entries, fields)
+  run = run_command("setup.json 2027-01-07 {options}")
+  expect run.exit_code == 0
+  run.stdout
+}
+
+// Returns each row's time and its two rates.
+fn rates_in(plan: Str) -> List<Text> {
+  plan.lines().filter_map(line => {
+    [time, _, _, _, ra, dec, _, _] = line.words().list() else return none
+    if time.has(':') { "{time} {ra} {dec}" } else { none }
+  })
+}
+
+test "--rates takes no value, and goes with the other options" {
+  with_setup([], 0, () => {
+    (entries, arguments, complaint) = each(
+      (`"A"`, "setup.json 2027-01-07 --rates", "EPHEMERIS_URL isn't set"),
+      (
+        `"A", {"name": "B", "minutes": 1}`,
+        "--rates --order setup.json 2027-01-07 --every 5",
+        "EPHEMERIS_URL isn't set",
+      ),
+      (`"A"`, "setup.json 2027-01-07 --rates=5", "--rates doesn't take a value"),
+      (`"A"`, "setup.json 2027-01-07 --rates --every 0", "--every must be at least 1"),
+    )
+    write_setup(entries)
+    run = run_command("EPHEMERIS_URL= {arguments}")
+    expect run.exit_code == 2 and run.stdout == "" and run.stderr.contains(complaint)
+  })
+}
+
+test "--help lists --rates" {
+  with_setup([], 0, () => { expect run_command("--help").stdout.contains("  --rates  ") })
+}
+
+test "the rates come after Arcsec/min, aligned to the right" {
+  with_setup([], 0, () => {
+    expect plan_of_curves(`"G"`, "--order --rates").contains("""
+      02:05-02:25  G  (20 min)
+        UTC    RA          Dec        Arcsec/min  RA s/min  Dec arcsec/min  Airmass  Moon
+        02:05  21:40:00.0  +30:00:00        36.0    +2.400          -18.00     1.64  63.9
+        02:24  21:40:45.6  +29:54:18        36.0    +2.400          -18.00     1.80  63.7
+
+
+      """)
+  })
+}
+
+test "a block of one minute has one row, with that minute's rates" {
+  with_setup([], 0, () => {
+    expect plan_of_curves(`{"name": "G", "minutes": 1}`, "--order --rates").contains("""
+      02:05-02:06  G  (1 min)
+        UTC    RA          Dec        Arcsec/min  RA s/min  Dec arcsec/min  Airmass  Moon
+        02:05  21:40:00.0  +30:00:00        36.0    +2.400          -18.00     1.64  63.9
+
+
+      """)
+  })
+}
+
+test "on a curved path, the rates depend on --every" {
+  with_setup([], 0, () => {
+    (minutes, expected): (Int, List<Text>) = each(
+      (10, ["02:05 -0.240 +1.80", "02:15 -0.696 +5.22", "02:24 -0.936 +7.02"]),
+      (30, ["02:05 -0.456 +3.42", "02:24 -0.936 +7.02"]),
+    )
+    text = plan_of_curves(`"H"`, "--order --rates --every {minutes}", `"step_minutes": 4,`)
+    expect text.contains("02:05-02:25  H") and rates_in(text) == expected
+  })
+}
+
+test "windows have rates too, and one that rounds to zero has a plus" {
+  with_setup([], 0, () => {
+    text = plan_of_curves(`"S", "W"`, "--rates")
+    zeros = ["02:05", "02:35", "02:42"].map(time => "{time} +0.000 +0.00")
+    expect text.contains("02:05-02:43  S") and text.contains("02:05-02:43  W")
+    expect rates_in(text) == zeros + zeros
   })
 }
 

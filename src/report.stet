@@ -6,17 +6,19 @@ import ./equatorial { Declination, RightAscension, separation }
 import ./intervals { Interval }
 import ./night { Night }
 import ./pointings { Pointing, RowMinutes, pointings_for }
+import ./rates { Rates }
 import ./schedule { Target }
 import ./tracks { Track }
 
+// Each table has a row to point the telescope by every `row_minutes`.
+pub data Layout { row_minutes: RowMinutes, has_rates: Bool = false }
+
+// The rates come straight after Arcsec/min.
+const rates_column = 4
+
 // Returns the agenda's blocks, or every window if there's no agenda, and then what couldn't be
-// scheduled. Each has a row to point the telescope by every `row_minutes`.
-pub fn night_plan(
-  night: Night,
-  targets: [Target],
-  row_minutes: RowMinutes,
-  agenda: Agenda? = none,
-) -> Text {
+// scheduled.
+pub fn night_plan(night: Night, targets: [Target], layout: Layout, agenda: Agenda? = none) -> Text {
   // Each window that's written is one of its target's own.
   claim before window_text(_, target, window, _) {
     if agenda is none {
@@ -37,8 +39,8 @@ pub fn night_plan(
 
   var plan = "Dark from {date_and_time(night.start)} to {date_and_time(night.end())} UTC\n"
   plan.add(match agenda {
-    some(ordered) => agenda_text(night, targets, ordered, row_minutes)
-    none => windows_text(night, targets, row_minutes)
+    some(ordered) => agenda_text(night, targets, ordered, layout)
+    none => windows_text(night, targets, layout)
   })
 
   var gaps = List<List<Text>>()
@@ -57,7 +59,7 @@ pub fn night_plan(
 }
 
 // The windows come in the order that they open.
-fn windows_text(night: Night, targets: [Target], row_minutes: RowMinutes) -> Text {
+fn windows_text(night: Night, targets: [Target], layout: Layout) -> Text {
   var windows = List<(Interval, Size)>(), unscheduled = ""
   for index, target in targets {
     if target.windows.is_empty() { unscheduled.add("  {target.name}\n") }
@@ -66,17 +68,17 @@ fn windows_text(night: Night, targets: [Target], row_minutes: RowMinutes) -> Tex
 
   var text = ""
   for (window, index) in windows.sorted_by(((window, _)) => window.start) {
-    text.add(window_text(night, targets[index], window, row_minutes))
+    text.add(window_text(night, targets[index], window, layout))
   }
 
   if not unscheduled.is_empty() { text.add("\nNo window found for:\n{unscheduled}") }
   text
 }
 
-fn agenda_text(night: Night, targets: [Target], agenda: Agenda, row_minutes: RowMinutes) -> Text {
+fn agenda_text(night: Night, targets: [Target], agenda: Agenda, layout: Layout) -> Text {
   var text = ""
   for block in agenda.blocks {
-    text.add(window_text(night, targets[block.target], block.interval, row_minutes))
+    text.add(window_text(night, targets[block.target], block.interval, layout))
   }
 
   var left_out = List<List<Text>>()
@@ -96,18 +98,24 @@ fn why(omission: Omission) -> Text {
   }
 }
 
-fn window_text(night: Night, target: Target, window: Interval, row_minutes: RowMinutes) -> Text {
+fn window_text(night: Night, target: Target, window: Interval, layout: Layout) -> Text {
   claim before pointing_row(_, track, pointing) {
     identical(track, target.track) and window.has(pointing.minute)
   }
 
-  var rows: List<List<Text>> = [["UTC", "RA", "Dec", "Arcsec/min", "Airmass", "Moon"]]
-  for pointing in pointings_for(target.track, window, row_minutes) {
-    rows.push(pointing_row(night, target.track, pointing))
+  titles: List<Text> = ["UTC", "RA", "Dec", "Arcsec/min", "Airmass", "Moon"]
+  var rows: List<List<Text>> = [layout.columns(titles, ["RA s/min", "Dec arcsec/min"])]
+  for pointing in pointings_for(target.track, window, layout.row_minutes) {
+    row = pointing_row(night, target.track, pointing)
+    rows.push(layout.columns(row, rate_cells(pointing.rates)))
   }
 
   heading = "\n{period(night, window)}  {target.name}  ({window.length()} min)\n"
-  heading + indented_table(rows, [:left, :left, :left, :right, :right, :right])
+  heading + indented_table(rows, [:left, :left, :left, :right, :right, :right, :right, :right])
+}
+
+fn Layout.columns(self, usual: [Text], rates: [Text]) -> List<Text> {
+  if @has_rates { usual[..rates_column] + rates + usual[rates_column..] } else { copy usual }
 }
 
 // The position is for the start of the minute. The airmass and the moon are its worst.
@@ -124,6 +132,10 @@ fn pointing_row(night: Night, track: Track, pointing: Pointing) -> List<Text> {
     sight.worst_moon_separation().to_fixed(1),
   ]
 }
+
+fn rate_cells(rates: Rates) -> List<Text> { [with_sign(rates.ra), with_sign(rates.dec)] }
+
+fn with_sign<D: Decimal>(rate: D) -> Text { "{if rate.units < 0 { "" } else { "+" }}{rate.text()}" }
 
 fn indented_table(rows: [List<Text>], alignments: [unicode.Align]) -> Text {
   unicode.format_table(rows, alignments).lines().map(line => "  {line}\n").join("")

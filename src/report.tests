@@ -13,6 +13,12 @@ test "coordinates round to their last digit, and carry" {
   expect format_dec(position(0.0, 89.99999).dec) == "+90:00:00"
 }
 
+test "every rate has a sign, and zero has a plus" {
+  expect rate_cells(Rates { ra: 0, dec: 0 }) == ["+0.000", "+0.00"]
+  expect rate_cells(Rates { ra: -0.001, dec: 0.01 }) == ["-0.001", "+0.01"]
+  expect rate_cells(Rates { ra: 1234.5, dec: -0.01 }) == ["+1234.500", "-0.01"]
+}
+
 // Eight minutes in which zero hours on the equator stays overhead, and the moon is in the east.
 fn still_night() -> Night {
   overhead =
@@ -34,7 +40,7 @@ test "a plan has the windows in order, and then what was left out" {
     target("Low", 0, [180.0; 5]),
     target("Early", 0, [45.0; 5]),
   ]
-  expect night_plan(still_night(), targets, 5) == """
+  expect night_plan(still_night(), targets, Layout { row_minutes: 5 }) == """
     Dark from 2027-01-07 23:58 to 2027-01-08 00:06 UTC
 
     23:58-00:06  Early  (8 min)
@@ -75,7 +81,8 @@ fn target_with(name: Str, minutes: [Minute; 8]) -> Target {
 }
 
 test "every window and every unrefined span is printed, once" (a: [Minute; 8], b: [Minute; 8]) {
-  printed = Printed.read(night_plan(still_night(), [target_with("A", a), target_with("B", b)], 1))
+  targets = [target_with("A", a), target_with("B", b)]
+  printed = Printed.read(night_plan(still_night(), targets, Layout { row_minutes: 1 }))
   (name, minutes) = each(("A", a), ("B", b))
   for at, minute in minutes {
     expect printed.windows.count(window => window.has(name, at)) == Int(minute is :overhead)

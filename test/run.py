@@ -132,6 +132,13 @@ def the_demo_in_order(port):
     assert len(server.arrivals) == 5 + 4 + 3 and server.refusals == 0
 
 
+def the_demo_with_rates(port):
+    plan = finish(start(serve(port), DEMO / "setup.json", "2027-01-07", "--order", "--rates"), 0)
+    row = re.search(r"Demo Fast  \(20 min\)\n.*\n(.*)", plan)[1].split()
+    assert row[0] == "09:52" and "Requests: 5 of 8" in plan, plan
+    assert 11.68 <= float(row[4]) <= 11.70 and -31.1 <= float(row[5]) <= -30.9, plan
+
+
 # Writes large.json, and returns a server for its 100 targets, which never set.
 def serve_large_setup(port):
     asteroids = {f"A{i}": (i * 3.6, -60, 0.001) for i in range(100)}
@@ -188,3 +195,4 @@ many_targets_in_the_longest_night_at_the_finest_step(int(os.environ["PORT"]) + 1
 a_plan_that_waits_to_be_read_holds_up_no_other_run(int(os.environ["PORT"]) + 2)
 the_demo_in_order(int(os.environ["PORT"]) + 3)
 many_fast_targets_in_order_in_the_longest_night(int(os.environ["PORT"]) + 4)
+the_demo_with_rates(int(os.environ["PORT"]) + 5)
