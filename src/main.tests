@@ -430,7 +430,7 @@ fn expect_true_darkness(printed: Printed, setup: Setup) {
 }
 
 fn expect_true_row(printed: Printed, setup: Setup, shown: Row) {
-  Row { target, minute, position } = shown
+  Row { target, minute, position, .. } = shown
   at = printed.start + 1m * minute
   expect not printed.gaps.any(gap => gap.has(target, minute))
   expect leeway(setup, target, at) >= 0.0 and leeway(setup, target, at + 1m) >= 0.0
@@ -730,6 +730,65 @@ test "windows have rates too, and one that rounds to zero has a plus" {
     zeros = ["02:05", "02:35", "02:42"].map(time => "{time} +0.000 +0.00")
     expect text.contains("02:05-02:43  S") and text.contains("02:05-02:43  W")
     expect rates_in(text) == zeros + zeros
+  })
+}
+
+// Follows a row's printed rates from its printed position, as a mount would.
+fn expect_to_reach(from: Row, to: Row) {
+  (east, north) = from.rates else panic("every row has rates")
+  minutes = F64(to.minute - from.minute)
+  ra_miss = (F64(from.position.ra - to.position.ra) / 15_000.0 + east * minutes).abs()
+  dec_miss = (F64(from.position.dec - to.position.dec) / 1000.0 + north * minutes).abs()
+
+  // Both positions and the rate may each be off by half of their last digit.
+  ra_rounding = 0.1 + 0.0005 * minutes
+  expect min(ra_miss, (ra_miss - 86_400.0).abs()) <= ra_rounding
+  expect dec_miss <= 1.0 + 0.005 * minutes
+  expect (east * minutes).abs() <= 43_200.0 + ra_rounding
+}
+
+// Cuts the two columns out of every table, going by where their titles are.
+fn without_rates(plan: Str) -> Text {
+  var text = "", cut = (0, 0)
+  for line in plan.lines() {
+    if line.is_empty() {
+      cut = (0, 0)
+    } else if line.starts_with("  UTC") {
+      speed = line.find_bytes("Arcsec/min") else panic("a table has the speed")
+      last = line.find_bytes("Dec arcsec/min") else panic("a table has the rates")
+      cut = (speed + "Arcsec/min".size, last + "Dec arcsec/min".size)
+    }
+
+    text.add("{line[..cut.0]}{line[cut.1..]}\n")
+  }
+
+  text
+}
+
+test "each row's rates lead to the next row, and nothing else changes, whatever the setup" (
+  draw: SetupDraw,
+  flyby: FlybyDraw,
+  days: DaysSince1900,
+  row_minutes: Step,
+  is_ordered: Bool,
+) {
+  evening = set_drawn_sky(draw, flyby, days)
+  command = "setup.json {evening} --every {row_minutes}{if is_ordered { " --order" } else { "" }}"
+  with_setup([], 0, () => {
+    write_file("setup.json", json.encode(draw.setup()))
+    usual = run_command(command)
+    queries = copy Peers.queries
+    wait(2m)  // Otherwise the second run would have to wait for the first one's window.
+
+    run = run_command("{command} --rates")
+    expect CommandResult { ..run, stdout: without_rates(run.stdout) } == usual
+    expect Peers.queries == queries + queries
+
+    printed = Printed.read(run.stdout)
+    for window in printed.windows {
+      rows = printed.rows.filter(row => window.has(row.target, row.minute))
+      for i in 1..rows.size { expect_to_reach(rows[i - 1], rows[i]) }
+    }
   })
 }
 

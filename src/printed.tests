@@ -2,8 +2,8 @@
 import ./equatorial { Position }
 import ./helpers { moment, position }
 
-// Times are in minutes since it got dark.
-pub data Row { target: Text, minute: Int, position: Position }
+// Times are in minutes since it got dark. The rates are in the units that they're printed in.
+pub data Row { target: Text, minute: Int, position: Position, rates: (F64, F64)? }
 pub data Period { target: Text, start: Int, end: Int }
 
 pub data Printed {
@@ -39,11 +39,10 @@ pub fn Printed.read(plan: Str) -> Printed {
         printed.windows.push(printed.period(name, period))
       }
       [period, name, ..] if period.has('-') => printed.gaps.push(printed.period(name, period))
-      [time, ra, dec, _, _, _] => printed.rows.push(Row {
-        target,
-        minute: printed.minute(time),
-        position: position(15.0 * sexagesimal(ra), sexagesimal(dec)),
-      })
+      [time, ra, dec, _, _, _] => printed.rows.push(printed.row(target, time, ra, dec, none))
+      [time, ra, dec, _, east, north, _, _] => {
+        printed.rows.push(printed.row(target, time, ra, dec, (rate(east), rate(north))))
+      }
       else => panic("a plan has no other lines")
     }
   }
@@ -62,6 +61,13 @@ fn Printed.minute(self, clock: Str) -> Int {
 fn Printed.period(self, target: Str, text: Str) -> Period {
   Period { target, start: @minute(text[..5]), end: @minute(text[6..]) }
 }
+
+fn Printed.row(self, target: Str, time: Str, ra: Str, dec: Str, rates: (F64, F64)?) -> Row {
+  pointed = position(15.0 * sexagesimal(ra), sexagesimal(dec))
+  Row { target, minute: @minute(time), position: pointed, rates }
+}
+
+fn rate(text: Str) -> F64 { text.to_float() else panic("that's a rate") }
 
 fn sexagesimal(text: Str) -> F64 {
   [some(whole), some(minutes), some(seconds)] =
