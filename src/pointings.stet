@@ -18,8 +18,29 @@ fn position_in(track: Track, minute: Int, second: Int) -> Position {
 
 // Returns one for every `row_minutes` of the window, and for its last minute.
 pub fn pointings_for(track: Track, window: Interval, row_minutes: RowMinutes) -> List<Pointing> {
+  claim every pointing in result {
+    window.has(pointing.minute)
+      and track.minutes[pointing.minute] is :checked(span)
+      and pointing.position == span.position_at(60 * pointing.minute)
+  }
+
+  // Following a row's rates until the next row's time leads to that row's position.
+  claim every i in 1..result.size {
+    (row, next) = (result[i - 1], result[i])
+    row.minute < next.minute
+      and row.rates.lead(row.position, next.position, next.minute - row.minute)
+  }
+
+  // The last row's rates lead to where the target is when the window ends.
+  claim result.last() is some(row)
+    and row.minute == window.end - 1
+    and track.minutes[row.minute] is :checked(span)
+    and row.rates.lead(row.position, span.position_at(60 * window.end), 1)
+
   var minutes = List<Size>()
   for minute in window.start..window.end {
+    invariant if minute == window.end { minutes.last() == window.end - 1 }
+
     if (minute - window.start) % row_minutes == 0 or minute == window.end - 1 {
       minutes.push(minute)
     }
