@@ -4,7 +4,7 @@ Plans a night of observing fast near-Earth asteroids. It fetches each target's p
 steps from an ephemeris server, and fetches a span again wherever a midpoint is too far off the
 interpolation. It then prints the windows in which each target is low enough in airmass and far
 enough from the moon, with positions to point at. With `--order`, it gives each target one block of
-one telescope's time instead.
+one telescope's time instead. `--rates` adds the rates to set on a mount.
 
 ## Running it
 This builds it, and plans a night against a stand-in server with made-up asteroids:
@@ -87,6 +87,26 @@ blocks are still on unchecked spans, since the order is worked out again for eac
 try. With 100 fast targets and no requests left, a polar night takes 5 to 10 s. If even
 two-minute spans fail the check, and every block is one minute, it takes minutes.
 
+## Rates for a mount
+`--rates` adds two columns to every table, with or without `--order`, and changes nothing else:
+
+    EPHEMERIS_URL=http://127.0.0.1:8765 tmp/main demo/setup.json 2027-01-07 --order --rates --every 10
+
+    09:52-10:12  Demo Fast  (20 min)
+      UTC    RA          Dec        Arcsec/min  RA s/min  Dec arcsec/min  Airmass   Moon
+      09:52  09:42:38.9  +33:13:53       150.0   +11.696          -30.70     1.00  152.4
+      10:02  09:44:35.9  +33:08:46       150.0   +11.674          -31.35     1.00  152.2
+      10:11  09:46:21.0  +33:04:04       150.0   +11.665          -31.63     1.00  151.9
+
+- "RA s/min" is the change in right ascension, in seconds of time for each minute. East is positive.
+  It's the change in the coordinate itself, so it isn't scaled for declination.
+- "Dec arcsec/min" is the change in declination, in arcseconds for each minute. North is positive.
+
+A row's rates take you from its position to the next row's in the same table, by the short way
+around. A table's last row has the rates from the start of its own minute to the end of it.
+
+A steady rate drifts off a curved path between rows, and a smaller `--every` lessens that.
+
 ## The setup file
 demo/setup.json is an example. Angles are in degrees, and a field with no default is required.
 
@@ -153,6 +173,10 @@ Proved, and where each proof stops:
 - **The printed plan.** It's written from that schedule. Each window in it is one of its target's,
   each block is one of the order's, and each row is for a minute of its window or block. The text
   itself is only tested, as is that it leaves out no window, block, target or unrefined span.
+- **The rates.** Following the rates that are worked out for a row, from its position until the next
+  row's time, leads to that row's position by the short way. The last row's lead to the position at
+  the end of its minute. That's for positions before they're rounded for printing, and each rate may
+  be off by half of its last digit. Which way a half rounds, and the printed text, are only tested.
 - **Zero hours.** A difference in right ascension is always from -12 to 12 hours and leads to the
   right place. An interpolated position is on the short way between the two samples around it, and
   is the sample itself at a sample's time.
@@ -183,6 +207,8 @@ Only tested:
   generated flybys, and can't hold for a wobble that's faster than the samples.
 - Whole printed plans. For generated sites, dates and setups, each minute is compared with where the
   target really is, by the planner's own astronomy. One script checks altitudes by other formulas.
+- That `--rates` only adds its two columns. Generated setups are run with and without it, and the
+  rest of the plan, the requests and the exit code are compared.
 - The order that's chosen, the spans that are fetched for it and each reason that's given. They're
   compared with a slow model that tries every timetable, on generated nights of up to 20 minutes.
   That the fetching ends, and never panics, is only tested too.
