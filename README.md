@@ -155,41 +155,44 @@ The reply has J2000 positions as seen from the site, in degrees and in order:
 404 means that the target is unknown, and 429 that the planner should wait.
 
 ## What's proved, and what's only tested
+A position is "checked" if its span's midpoints are within your tolerance of the interpolation. The
+proofs take the planner's own measure of that as given, and its own astronomy too. They also stop
+short of the printed text. Those three are only tested, as is what it chooses to fetch.
+
 Proved, and where each proof stops:
-- **The limits.** Each target in your setup is scheduled by your setup's limits and tolerance, in
-  the night that's found for its site and sun limit. In every minute of a window, the airmass and
-  the moon separation that the planner works out keep to your limits, and it finds no obstacle in
-  the way. No checked minute that keeps to them is left out. Working those out, and finding the
-  night, are only tested.
-- **Unrefined spans.** Every minute of a window is in a span whose measured miss is within your
-  tolerance. A target's list of unrefined spans covers exactly the minutes that have no checked
-  position, and a run that prints a plan exits with 0 exactly when there are none, apart from any
-  that an order doesn't need. Measuring the miss is only tested.
+- **The limits.** In every minute of a window, the target is on a checked position, and keeps to
+  your setup's airmass, moon and horizon limits. Without `--order`, every such minute of the night
+  is in a window.
+- **Unrefined spans.** A target's unrefined spans are exactly the minutes that have no checked
+  position. A run that prints a plan exits with 0 exactly when there are none, apart from those
+  marked "the order doesn't need it". That each span is given the right reason is only tested.
 - **The order.** Any two blocks are at least `slew_minutes` apart, and each is exactly as long as
-  your setup asks. Every minute of a block keeps to your limits on a checked position, as a window's
-  does. Each target either has one block or is listed as left out. It's only left out if no times
-  on checked minutes make room for it among the blocks of those listed before it, in their sequence.
-  That the order has the lowest airmass, its ties, and the reasons that it gives are only tested.
-- **The printed plan.** It's written from that schedule. Each window in it is one of its target's,
-  each block is one of the order's, and each row is for a minute of its window or block. The text
-  itself is only tested, as is that it leaves out no window, block, target or unrefined span.
-- **The rates.** Following the rates that are worked out for a row, from its position until the next
-  row's time, leads to that row's position by the short way. The last row's lead to the position at
-  the end of its minute. That's for positions before they're rounded for printing, and each rate may
-  be off by half of its last digit. Which way a half rounds, and the printed text, are only tested.
+  your setup asks. Every minute of a block is on a checked position and keeps to your limits. Each
+  target either has one block or is listed as left out. That the order has the lowest airmass, its
+  ties, and the reasons that it gives are only tested.
+- **Leaving a target out.** That only happens if it can't fit, on checked minutes, among the blocks
+  of those listed before it, however they slide in their sequence. But `--order` may check little of
+  the night, so this doesn't show that the target can't be observed. To see its windows, run without
+  `--order`.
+- **The printed plan.** Each window or block in it comes from that schedule, and each row is for one
+  of its minutes. That it leaves out no window, block, target or unrefined span is only tested.
+- **The rates.** A row's rates lead from its position to the next row's, by the short way, at that
+  row's time. The last row's lead to the position at the end of its minute. That's for positions
+  before they're rounded, and each rate may be off by half of its last digit. Which way a half
+  rounds is only tested.
 - **Zero hours.** A difference in right ascension is always from -12 to 12 hours and leads to the
   right place. An interpolated position is on the short way between the two samples around it, and
-  is the sample itself at a sample's time.
-- **Replies.** A reply is only used if it has a position for each time that was asked for, and its
-  positions are dealt out to the spans in order. That the right target and times are asked for is
+  is the sample itself at a sample's time. That it moves at an even speed is only tested.
+- **Replies.** A reply is only used if it has a position for each time that was asked for, in order.
+  That the right target and times are asked for, and that the positions end up with that target, are
   only tested.
 - **The budget.** A run never makes more requests than your setup's budget, retries included, and
   uses the network for nothing else. It asks for no redirects or reused connections, which could add
   requests unseen.
-- **The server's limit, within a run.** A request is only sent once the clock shows that fewer than
-  `max_requests` were counted in the last `window_seconds`, and the call that saves it to disk has
-  succeeded. Each is counted from a time after its reply came or was given up on. This supposes that
-  the monotonic clock never goes backward. The rest of that rule is only tested, as below.
+- **The server's limit, within a run.** A request is only sent once fewer than `max_requests` were
+  counted in the last `window_seconds`. Each is counted from after its reply came or was given up
+  on, by a clock that's taken never to go backward. None is sent if saving the history has just
+  failed. Counting other runs' requests, and those that arrive late, is only tested.
 - **The longest wait.** No single wait for the server's limit, or at its asking, is longer than an
   hour and 2 s of margin. That a request's waits don't add up to more, and that a shorter one is
   waited out, are only tested. A wait for another run's turn has no limit.
@@ -215,7 +218,9 @@ Only tested:
 - That every window at the server stays within its limit, with late and lost requests, kills, disk
   failures, reruns with other limits and several runs at once. That includes what the history on
   disk holds.
-- That a request is sent as soon as there's room, and the rules for retries and Retry-After.
+- That a request is sent as soon as there's room. Under a limit of over 4,096 requests in a long
+  window, it can be minutes late, which REVIEWS.md lists as a bug.
+- The rules for retries and Retry-After.
 - That the server's waits bind later runs, over generated series of replies, kills and reruns.
 - The reason that a run gives when it stops, and the time that it says to try again.
 - That a plan which is waiting to be read holds up no other run.
