@@ -25,12 +25,16 @@ const usual_flybys: Map<Text, Flyby> = Map.of_pairs([
   ("Southern", Flyby { ra: 100.0, dec: -70.0, minute: 0.0, minutes_to_45: 1e6 }),
 ])
 
-// Each coordinate is a + bm + cm² degrees, where m is the time in minutes.
-data Curve { ra: [F64; 3], dec: [F64; 3] }
+// Each coordinate is a + bm + cn² degrees, where m is the time in minutes, and n is how far that's
+// past `bends_at`.
+data Curve { ra: [F64; 3], dec: [F64; 3], bends_at: F64 = 0.0 }
+
+fn still(ra: F64, dec: F64) -> Curve { Curve { ra: [ra, 0.0, 0.0], dec: [dec, 0.0, 0.0] } }
 
 fn Curve.position_at(self, second: Int) -> Position {
   m = F64(second) / 60.0
-  position(@ra[0] + @ra[1] * m + @ra[2] * m * m, @dec[0] + @dec[1] * m + @dec[2] * m * m)
+  n = max(m - @bends_at, 0.0)
+  position(@ra[0] + @ra[1] * m + @ra[2] * n * n, @dec[0] + @dec[1] * m + @dec[2] * n * n)
 }
 
 data Answer { status: Int, retry_after: Int? = none }
@@ -46,7 +50,8 @@ shared type FakeServer {
   epoch: Moment = moment("2027-01-08T00:00:00Z"),
   max_requests: Int = 3,
   window: Duration = 1m,
-  script: List<Answer> = [],  // for the first requests, in order
+  script: List<Answer> = [],             // for the first requests, in order
+  shifts: Map<Text, List<Int>> = Map(),  // the arcseconds north that each reply puts a target
   asked_until: Moment = Moment.epoch(),
   arrivals_ms: List<Int> = [],
   queries: List<Map<Text, Text>> = [],
@@ -73,7 +78,8 @@ FakeServer is Peers {
     step = request.query["step"].to_int() else panic("the step is a number")
     count = request.query["count"].to_int() else panic("the count is a number")
     start = moment(request.query["start"])
-    rows = List.filled_by(count, i => @row(target, start + 1s * step * i))
+    shift = @shift(target)
+    rows = List.filled_by(count, i => @row(target, start + 1s * step * i, shift))
     FakeResponse { headers, body: json.object().raw_list("positions", rows).finish() }
   }
 }
@@ -84,7 +90,13 @@ fn FakeServer.allowed_from(self) -> Moment {
   max(@asked_until, Moment.from_ms(oldest) + @window)
 }
 
-fn FakeServer.row(self, target: Str, at: Moment) -> Text {
+// Returns the shift for the target's latest request. Its last shift stays for all later ones.
+fn FakeServer.shift(self, target: Str) -> Int {
+  shifts = @shifts.get(target) else return 0
+  shifts[min(@queries.count(query => query["target"] == target), shifts.size) - 1]
+}
+
+fn FakeServer.row(self, target: Str, at: Moment, shift: Int) -> Text {
   second = (at - @epoch).seconds()
   position = match @curves.get(target) {
     some(curve) => curve.position_at(second)
@@ -94,7 +106,7 @@ fn FakeServer.row(self, target: Str, at: Moment) -> Text {
   json.object()
     .put("time", time.format(at))
     .put("ra", F64(position.ra) / F64(mas_per_degree))
-    .put("dec", F64(position.dec) / F64(mas_per_degree))
+    .put("dec", F64(position.dec + 1000 * shift) / F64(mas_per_degree))
     .finish()
 }
 
@@ -789,6 +801,52 @@ test "each row's rates lead to the next row, and nothing else changes, whatever 
       rows = printed.rows.filter(row => window.has(row.target, row.minute))
       for i in 1..rows.size { expect_to_reach(rows[i - 1], rows[i]) }
     }
+  })
+}
+
+// ## An orbit that's revised during a run
+
+const moved = "the server changed its positions"
+
+// The curves count their minutes from when it gets dark.
+fn with_curves(curves: [(Str, Curve)], story: fn()) {
+  Peers.epoch = moment("2027-01-08T02:05:00Z")
+  Peers.curves = Map.of(curves, ((name, curve)) => (Text(name), curve))
+  with_setup(curves.map(((name, _)) => name), 50, story)
+}
+
+// A's first hour passes the midpoint check, and each later one has to be fetched again.
+const bent_and_still = [
+  ("A", Curve { ra: [60.0, 0.01, 0.00001], dec: [30.0, 0.0, 0.0], bends_at: 60.0 }),
+  ("B", still(60.0, 30.0)),
+]
+
+test "a target that the server moves is given up, and the others go on" {
+  with_curves(bent_and_still, () => {
+    Peers.shifts["A"] = [0, 300]
+    run = run_command("setup.json 2027-01-07 {each("", "--rates --every 1")}")
+    expect headings(run) == ["02:05-09:02  B  (417 min)"]
+    expect Printed.read(run.stdout).unscheduled == ["A"]
+    expect_stopped(run, ["A"], moved, 3)
+  })
+}
+
+test "a target that the server moves gives up its place in the order" {
+  with_curves(bent_and_still, () => {
+    Peers.shifts["A"] = [0, 300]
+    run = run_command("setup.json 2027-01-07 --order")
+    expect headings(run) == ["04:08-04:28  B  (20 min)"]
+    expect Printed.read(run.stdout).left_out == [("A", "positions are missing")]
+    expect_stopped(run, ["A"], moved, 3)
+  })
+}
+
+test "a target that the server moves by no more than the tolerance keeps its window" {
+  with_curves(bent_and_still, () => {
+    Peers.shifts["A"] = [0, each(5, 10, -10)]
+    run = plan()
+    expect headings(run) == ["02:05-09:25  A  (440 min)", "02:05-09:02  B  (417 min)"]
+    expect run.exit_code == 0 and Peers.arrivals_ms.size == 12
   })
 }
 
