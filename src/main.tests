@@ -850,6 +850,67 @@ test "a target that the server moves by no more than the tolerance keeps its win
   })
 }
 
+fn times_in(query: Map<Text, Text>) -> List<Moment> {
+  (some(step), some(count)) =
+    (query["step"].to_int(), query["count"].to_int()) else panic("they're numbers")
+  start = moment(query["start"])
+  List.filled_by(count, i => start + 1s * step * i)
+}
+
+// Returns how many of a target's replies it took for two to be over 10 arcseconds apart.
+fn replies_until_two_places(target: Str) -> Int? {
+  shifts = Peers.shifts[target]
+  replies = Peers.queries.filter(query => query["target"] == target).map(times_in)
+  for later, times in replies {
+    for earlier in 0..later {
+      apart = shifts[min(later, shifts.size - 1)] - shifts[min(earlier, shifts.size - 1)]
+      if apart.abs() > 10 and Set.of(times).has_any(Set.of(replies[earlier])) { return later + 1 }
+    }
+  }
+
+  none
+}
+
+// Most of these are within the tolerance of the first reply, but not of each other.
+table Shift | arcseconds: Int {
+  north     | 6
+  south     | -6
+  nowhere   | 0
+  little    | 4
+  far       | 11
+}
+
+test "a target is given up just when any two of its replies put it in two places" (
+  drawn: [[Shift; 6]; 2],
+  is_ordered: Bool,
+) {
+  // Close needs some of its finer spans fetched again too.
+  Peers.flybys["Close"] = Flyby { ra: 100.0, dec: 20.0, minute: 400.0, minutes_to_45: 100.0 }
+  targets = ["Fast", "Close"]
+  for i, target in targets {
+    Peers.shifts[target] = [0] + drawn[i].map(shift => shift.arcseconds)
+  }
+
+  with_setup([], 0, () => {
+    setup = setup_file(targets, 12).replace(`"targets"`, `"block_minutes": 100, "targets"`)
+    write_file("setup.json", setup)
+    run = run_command("setup.json 2027-01-07 {if is_ordered { "--order" } else { "" }}")
+    printed = Printed.read(run.stdout)
+    for target in targets {
+      spans = run.stdout.lines().filter(line => line.contains(target) and line.ends_with(moved))
+      replies = replies_until_two_places(target) else {
+        expect spans.is_empty()
+        continue
+      }
+
+      expect not printed.windows.any(window => window.target == target)
+      expect spans.size == 1 and spans[0].contains("02:05-13:01") and run.exit_code == 1
+      expect Peers.queries.count(query => query["target"] == target) == replies
+      expect printed.left_out.has((target, "positions are missing")) == is_ordered
+    }
+  })
+}
+
 // ## More than one run. The fake server checks its limit at every request.
 
 fn history_file() -> Text {
