@@ -29,6 +29,8 @@
     position, apart from rounding.
 12. `--rates` only adds its two columns. The rest of the plan, the requests and the exit code are
     the same without it.
+13. I'm never sent to a target that the server has put in two places, more than my tolerance apart,
+    for one time in this run.
 
 ## Other rules
 - The planner speaks only its own protocol, so a public service such as JPL Horizons needs an
@@ -54,6 +56,8 @@
 - Every target gets its coarse request, in the setup's order, before any span is fetched again. Then
   the spans with the most minutes that look observable go first. With `--order`, only a span that a
   block is on is fetched again: the first-listed target's, and of those the earliest.
+- A target's replies are compared at every time that any two of them share, even one past dawn. A
+  reply that isn't the positions that were asked for isn't compared.
 - The order judges an unchecked span by its latest positions, with a checked span's margins.
 - Once the fetching has stopped, the order gives up one span at a time, and is worked out afresh
   after each. Each span that a block tries is reported with the reason for the stop, and the rest as

@@ -34,6 +34,14 @@ and is 30 by default. The demo's budget is too small on purpose, so its plan inc
 Positions are J2000, at the start of the minute. Airmass and Moon (in degrees) are the worst in that
 minute. It exits with 0 for a complete plan, 1 for a plan with unrefined spans, and 2 for no plan.
 
+## If the server revises an orbit
+If two replies of one run put a target more than your tolerance apart on the sky, for the same time,
+the planner gives that target up. Its whole night is one unrefined span, with the reason "the server
+changed its positions". It gets no window, block or further request, and the exit code is 1. The
+other targets go on. Run the planner again to plan with the new orbit.
+
+A revision is only noticed if a span is fetched again after it.
+
 ## An order of work
 `--order` gives each target one unbroken block, and spends requests only on those blocks:
 
@@ -186,6 +194,9 @@ Proved, and where each proof stops:
 - **Replies.** A reply is only used if it has a position for each time that was asked for, in order.
   That the right target and times are asked for, and that the positions end up with that target, are
   only tested.
+- **Revised orbits.** Once any two of the replies that are kept for a target are over your tolerance
+  apart for one time, none of its minutes has a checked position, so it has no window or block. That
+  every reply is kept, the reason that's given, and that its requests stop are only tested.
 - **The budget.** A run never makes more requests than your setup's budget, retries included, and
   uses the network for nothing else. It asks for no redirects or reused connections, which could add
   requests unseen.

@@ -87,8 +87,13 @@ fn Prospect.fetch(
   claim @is_current(night, limits) and identical(@track.tolerance, old @track.tolerance)
 
   rough = refinement.fetch_into(edit @track, grid, fetch)
-  @update_costs(grid.start, grid.end(), night, limits)
-  for span in rough { @put_off(span, night, limits) }
+  if @track.is_revised {
+    @rough.clear()
+    @update_costs(0, @costs.size, night, limits)
+  } else {
+    @update_costs(grid.start, grid.end(), night, limits)
+    for span in rough { @put_off(span, night, limits) }
+  }
 }
 
 // Works out the costs again from `start` up to `end`, by the checked positions alone.

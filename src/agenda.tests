@@ -14,7 +14,8 @@ fn runner(ra: F64) -> Flyby {
   Flyby { ra, dec: 30.0, minute: 300.0, minutes_to_45: 1200.0 }
 }
 
-// The server answers `budget` requests, apart from those in `rejected`, which count from 0.
+// The server answers `budget` requests, apart from those in `rejected`, which count from 0. It
+// moves each reply's positions north by the arcseconds in `shifts`.
 data Trial {
   flybys: List<Flyby>,
   lengths: List<BlockMinutes>,
@@ -22,6 +23,7 @@ data Trial {
   step: SpanMinutes = 60,
   budget: Int = 10_000,
   rejected: List<Int> = [],
+  shifts: List<Int> = [],
 }
 
 // `requests` has those that were over the budget too.
@@ -36,7 +38,8 @@ fn Trial.answer(
   requests.push((target, grid))
   if requests.size > @budget { fail Reason.out_of_budget }
   if @rejected.has(requests.size - 1) { fail Reason.rejected }
-  @flybys[target].positions(grid)
+  shift = 1000 * (@shifts.get(requests.size - 1) else 0)
+  @flybys[target].positions(grid).map(real => Position { ..real, dec: real.dec + shift })
 }
 
 fn Trial.run(self, night: Night = night_at(kitt_peak, "2027-01-07")) -> Outcome {
@@ -92,9 +95,34 @@ test "no room is the reason before missing positions are, and those before no wi
 // A span with no reason passed the check. One with no positions couldn't be refined.
 data Piece { interval: Interval, span: Span?, reason: Reason? }
 
+// Returns true if the last request has a time that an earlier one for its target had too, and their
+// replies were moved over 10 arcseconds apart.
+fn Trial.has_moved(self, requests: [(Size, Grid)]) -> Bool {
+  last = requests.size - 1
+  (target, grid) = requests[last]
+  for i, (asked, earlier) in requests {
+    if asked == target
+        and not @rejected.has(i)
+        and (@shifts[i] - @shifts[last]).abs() > 10
+        and quarter_minutes(earlier).has_any(quarter_minutes(grid)) {
+      return true
+    }
+  }
+
+  false
+}
+
+fn quarter_minutes(grid: Grid) -> Set<Int> {
+  Set.of(List.filled_by(4 * grid.span_count + 1, i => 4 * grid.start + i * grid.span_minutes))
+}
+
 fn Trial.pieces(self, edit requests: List<(Size, Grid)>, target: Size, grid: Grid) -> List<Piece> {
   positions = @answer(edit requests, target, grid) catch reason {
     return [Piece { interval: Interval { start: grid.start, end: grid.end() }, span: none, reason }]
+  }
+
+  if @has_moved(requests) {
+    return [Piece { interval: Interval { start: 0, end: 24 * 60 }, span: none, reason: :revised }]
   }
 
   List.filled_by(grid.span_count, i => {
@@ -195,6 +223,7 @@ test "the requests, the blocks and the reasons are the slow model's" (seed: u32)
       step: 1 + rng.below(12),
       budget: rng.below(16),
       rejected: [rng.below(12), rng.below(12)],
+      shifts: List.filled_by(16, _ => if rng.below(3) == 0 { rng.below(25) - 12 } else { 0 }),
     }
 
     trial.expect_as_modeled(night)

@@ -2,6 +2,7 @@
 // the midpoint check again, in finer ones.
 import ./equatorial { Position }
 import ./intervals { Interval }
+import ./series { Series }
 import ./spans { Span, legs_per_span }
 import ./tracks { Reason, Track }
 
@@ -59,7 +60,8 @@ pub fn finer_grid(interval: Interval, miss: F64, tolerance: F64) -> Grid {
   Grid { start: interval.start, span_minutes, span_count: length / span_minutes }
 }
 
-// Fetches a grid's positions into the track, and returns the spans that need finer ones.
+// Fetches a grid's positions into the track, and returns the spans that need finer ones. Nothing
+// more is fetched for a target whose positions the server has changed.
 pub fn fetch_into(
   edit track: Track,
   grid: Grid,
@@ -68,8 +70,8 @@ pub fn fetch_into(
   claim track.minutes.size == old track.minutes.size
   claim identical(track.tolerance, old track.tolerance)
 
-  // It only touches the grid's minutes.
-  claim every minute, coverage in track.minutes {
+  // It only touches the grid's minutes, unless the server has changed its positions.
+  claim track.is_revised or every minute, coverage in track.minutes {
     grid.start <= minute < grid.end() or coverage == (old track.minutes)[minute]
   }
 
@@ -77,10 +79,15 @@ pub fn fetch_into(
     grid.start <= span.interval.start and span.interval.end <= grid.end()
   }
 
+  if track.is_revised { return [] }
   positions = fetch() catch reason {
     track.give_up(Interval { start: grid.start, end: grid.end() }, reason)
     return []
   }
+
+  step = spans.seconds_per_leg(grid.span_minutes)
+  track.add_reply(Series { start: 60 * grid.start, step, positions })
+  if track.is_revised { return [] }
 
   var rough = List<Span>()
   for span in grid.split(positions) {

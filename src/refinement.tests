@@ -8,8 +8,15 @@ const close = Flyby { ra: 0.0, dec: 0.0, minute: 90.0, minutes_to_45: 100.0 }
 
 type Outcome { tracks: List<Track>, requests: List<(Int, Grid)> }
 
-// Refines a night of 590 minutes.
-fn refine_flybys(flybys: [Flyby], budget: Int = 10_000, step: SpanMinutes = 60) -> Outcome {
+fn no_shift(_grid: Grid) -> Int { 0 }
+
+// Refines a night of 590 minutes. `shift` gives the arcseconds north that a reply is moved by.
+fn refine_flybys(
+  flybys: [Flyby],
+  budget: Int = 10_000,
+  step: SpanMinutes = 60,
+  shift: fn(Grid) -> Int = no_shift,
+) -> Outcome {
   var requests = List<(Int, Grid)>()
   tracks = refine(
     flybys.size,
@@ -20,7 +27,7 @@ fn refine_flybys(flybys: [Flyby], budget: Int = 10_000, step: SpanMinutes = 60) 
     (target, grid) => {
       if requests.size == budget { fail Reason.out_of_budget }
       requests.push((target, grid))
-      flybys[target].positions(grid)
+      flybys[target].positions(grid).map(at => Position { ..at, dec: at.dec + 1000 * shift(grid) })
     },
   )
 
@@ -75,6 +82,24 @@ test "a target that whips past the pole is too fast only there" {
   [gap] = track.gaps() else panic("there's one gap")
   expect gap.reason is :too_fast and gap.interval.has(200) and gap.interval.length() < 10
   expect_on_course(track, polar)
+}
+
+const whole_night_revised = [Gap { interval: Interval { start: 0, end: 590 }, reason: :revised }]
+
+test "neighbors that disagree where they meet are noticed, though each is near the coarse reply" {
+  outcome = refine_flybys([close], shift: grid => {
+    if grid.end() > 590 { 0 } else if grid.start == 0 { 6 } else { -6 }
+  })
+
+  expect outcome.requests.size == 3 and outcome.tracks[0].gaps() == whole_night_revised
+}
+
+test "a target that creeps away is noticed, though each reply is near the one that it replaces" {
+  outcome = refine_flybys([close], shift: grid => {
+    if grid.end() > 590 { 0 } else if grid.end() - grid.start == 60 { 6 } else { 12 }
+  })
+
+  expect outcome.tracks[0].gaps() == whole_night_revised
 }
 
 test "whatever the flyby and the budget, each minute is on course or has a reason" (

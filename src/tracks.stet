@@ -1,5 +1,6 @@
 // What's known of one target's position in each minute of a night.
 import ./intervals { Interval }
+import ./series { Series }
 import ./spans { Span }
 
 // Why a span wasn't refined.
@@ -11,6 +12,7 @@ pub table Reason | message: Str {
   unknown_target | "the server doesn't know this target"
   rejected       | "the server rejected the request"
   bad_reply      | "the server's reply wasn't the positions that were asked for"
+  revised        | "the server changed its positions"
   no_answer      | "the server failed to answer"
   unreachable    | "the server couldn't be reached"
   throttled      | "the server is refusing more requests"
@@ -20,20 +22,55 @@ pub table Reason | message: Str {
 
 pub type Coverage = checked(Frozen<Span>) | unrefined(Reason)
 
-// `tolerance` is in degrees.
-pub type Track { pub readonly tolerance: F64, pub readonly minutes: List<Coverage> }
+// `tolerance` is in degrees. `replies` has all that the server has said of the target, in order.
+pub type Track {
+  pub readonly tolerance: F64,
+  pub readonly minutes: List<Coverage>,
+  pub readonly replies: List<Frozen<Series>> = [],
+  pub readonly is_revised: Bool = false,
+}
   // A minute only has a position if it's inside a span that passed the midpoint check.
   claim every minute, coverage in @minutes {
     if coverage is :checked(span) { span.interval.has(minute) and span.miss() <= @tolerance }
   }
 
+  // No minute has a position once any two replies have put the target in two places.
+  claim @is_revised == not all_agree(@replies, @tolerance)
+  claim if @is_revised {
+    every coverage in @minutes { coverage is :unrefined(_) }
+  }
+
+spec fn all_agree(replies: [Frozen<Series>], tolerance: F64) -> Bool {
+  opaque
+
+  every later in 0..replies.size {
+    every earlier in 0..later { series.agree(replies[earlier], replies[later], tolerance) }
+  }
+}
+
 pub fn Track.new(minute_count: Size, tolerance: F64) -> Track {
   Track { tolerance, minutes: List.filled(minute_count, Coverage.unrefined(:not_fetched)) }
+}
+
+// Keeps a reply, and gives up the whole night if it contradicts an earlier one. Every one counts,
+// since two may each be within the tolerance of a third, but not of each other.
+pub fn Track.add_reply(edit self, take reply: Series) {
+  claim @minutes.size == old @minutes.size and identical(@tolerance, old @tolerance)
+  claim @is_revised or @minutes == old @minutes
+  claim @replies == old @replies + [Frozen.of(reply)]
+
+  if @replies.any(earlier => reply.contradicts(earlier, @tolerance)) {
+    @is_revised = true
+    @minutes = List.filled(@minutes.size, Coverage.unrefined(:revised))
+  }
+
+  @replies.push(Frozen.of(reply))
 }
 
 // Takes the span's positions if it passes the midpoint check, and returns whether it did. The
 // night's last span may go on past dawn.
 pub fn Track.accept(edit self, span: Span) -> Bool {
+  require not @is_revised
   claim result == (span.miss() <= @tolerance)
 
   passes = span.miss() <= @tolerance
