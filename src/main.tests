@@ -26,15 +26,17 @@ const usual_flybys: Map<Text, Flyby> = Map.of_pairs([
 ])
 
 // Each coordinate is a + bm + cn² degrees, where m is the time in minutes, and n is how far that's
-// past `bends_at`.
-data Curve { ra: [F64; 3], dec: [F64; 3], bends_at: F64 = 0.0 }
+// past `bends_at`. A swing of (p, q) adds atan((m - p) / q) to the right ascension.
+data Curve { ra: [F64; 3], dec: [F64; 3], bends_at: F64 = 0.0, swing: (F64, F64)? = none }
 
 fn still(ra: F64, dec: F64) -> Curve { Curve { ra: [ra, 0.0, 0.0], dec: [dec, 0.0, 0.0] } }
 
 fn Curve.position_at(self, second: Int) -> Position {
   m = F64(second) / 60.0
   n = max(m - @bends_at, 0.0)
-  position(@ra[0] + @ra[1] * m + @ra[2] * n * n, @dec[0] + @dec[1] * m + @dec[2] * n * n)
+  swung = if @swing is some((p, q)) { ((m - p) / q).atan().to_degrees() } else { 0.0 }
+  ra = @ra[0] + @ra[1] * m + @ra[2] * n * n + swung
+  position(if ra < 0.0 { ra + 360.0 } else { ra }, @dec[0] + @dec[1] * m + @dec[2] * n * n)
 }
 
 data Answer { status: Int, retry_after: Int? = none }
@@ -908,6 +910,35 @@ test "a target is given up just when any two of its replies put it in two places
       expect Peers.queries.count(query => query["target"] == target) == replies
       expect printed.left_out.has((target, "positions are missing")) == is_ordered
     }
+  })
+}
+
+// ## Reasons that rest on unchecked positions
+
+test "no window is marked as a guess if the target's night wasn't all checked" {
+  swinging = Curve { ..still(225.0, -5.0), swing: (460.0, 60.0) }
+  with_curves([("A", swinging), ("D", still(100.0, -70.0))], () => {
+    run = run_command("setup.json 2027-01-07 --order")
+    expect run.exit_code == 0 and Peers.arrivals_ms.size == 2
+    expect run.stdout.contains("""
+      Left out of the order:
+        A  no window of 20 min (on unchecked positions)
+        D  no window of 20 min
+
+      """)
+    expect headings(plan()) == ["07:52-08:15  A  (23 min)"]
+  })
+}
+
+test "no room is marked as a guess if the target's night wasn't all checked" {
+  swinging = Curve { ..still(20.0, -20.0), swing: (140.0, -20.0) }
+  with_curves([("S", still(105.0, 32.0)), ("E", still(110.0, 0.0)), ("F", swinging)], () => {
+    setup = setup_file(["S", "E", "F"], 50).replace(`"S"`, `{"name": "S", "minutes": 540}`)
+    write_file("setup.json", setup)
+    run = run_command("setup.json 2027-01-07 --order")
+    expect run.exit_code == 0 and Peers.arrivals_ms.size == 3
+    expect Printed.read(run.stdout).left_out
+      == [("E", "no room"), ("F", "no room (on unchecked positions)")]
   })
 }
 
