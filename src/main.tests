@@ -11,6 +11,7 @@ import ./equatorial { Position, degrees_between, mas_per_degree, separation }
 import ./frames { Site, altitude, azimuth }
 import ./helpers { Flyby, FlybyDraw, Thousandths, busiest_window, date, moment, position }
 import ./limits { Limits, Obstacle, has_width }
+import ./order { SlewMinutes }
 import ./printed { Printed, Row }
 import ./setup { Server, TimedEntry }
 import ./sun_moon
@@ -939,6 +940,34 @@ test "no room is marked as a guess if the target's night wasn't all checked" {
     expect run.exit_code == 0 and Peers.arrivals_ms.size == 3
     expect Printed.read(run.stdout).left_out
       == [("E", "no room"), ("F", "no room (on unchecked positions)")]
+  })
+}
+
+test "a reason stands alone just when the whole night was checked, and then it's true" (
+  draw: SetupDraw,
+  flyby: FlybyDraw,
+  days: DaysSince1900,
+  length: Step,
+  slew: SlewMinutes,
+) {
+  setup = Setup { ..draw.setup(), block_minutes: length, slew_minutes: slew }
+  evening = set_drawn_sky(draw, flyby, days)
+  with_setup([], 0, () => {
+    write_file("setup.json", json.encode(setup))
+    ordered = Printed.read(run_command("setup.json {evening} --order").stdout)
+    plain = Printed.read(run_command("setup.json {evening}").stdout)
+    for (target, reason) in ordered.left_out {
+      if reason == "positions are missing" { continue }
+      stands_alone = reason == "no room" or reason == "no window of {length} min"
+      expect stands_alone or reason.ends_with(" (on unchecked positions)")
+      expect stands_alone == not ordered.gaps.any(gap => gap.target == target)
+
+      // The run without --order may have spent its budget on the other targets.
+      if stands_alone and not plain.gaps.any(gap => gap.target == target) {
+        fits = plain.windows.any(own => own.target == target and own.end - own.start >= length)
+        expect fits == (reason == "no room")
+      }
+    }
   })
 }
 
