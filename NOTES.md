@@ -31,6 +31,8 @@
     the same without it.
 13. I'm never sent to a target that the server has put in two places, more than my tolerance apart,
     for one time in this run.
+14. With `--order`, "no room" and "no window" stand alone only if the target's whole night was
+    checked.
 
 ## Other rules
 - The planner speaks only its own protocol, so a public service such as JPL Horizons needs an

@@ -83,6 +83,9 @@ A target that's left out has the first of these reasons that applies:
 - "positions are missing": one of its spans couldn't be refined.
 - "no window of 20 min", with its own length.
 
+If the target has any unrefined span, "no room" or "no window" is only a guess, and is followed by
+"(on unchecked positions)". A run without `--order` shows the real windows.
+
 The exit code is 1 if a span has any reason but "the order doesn't need it". Otherwise it's 0, even
 if targets are left out.
 
@@ -226,6 +229,8 @@ Only tested:
 - The order that's chosen, the spans that are fetched for it and each reason that's given. They're
   compared with a slow model that tries every timetable, on generated nights of up to 20 minutes.
   That the fetching ends, and never panics, is only tested too.
+- That "no room" and "no window" stand alone just when the whole night was checked. On generated
+  setups, they're then compared with the windows of a run without `--order`.
 - That every window at the server stays within its limit, with late and lost requests, kills, disk
   failures, reruns with other limits and several runs at once. That includes what the history on
   disk holds.

@@ -82,7 +82,10 @@ fn agenda_text(night: Night, targets: [Target], agenda: Agenda, layout: Layout) 
   }
 
   var left_out = List<List<Text>>()
-  for (index, omission) in agenda.left_out { left_out.push([targets[index].name, why(omission)]) }
+  for (index, omission) in agenda.left_out {
+    left_out.push([targets[index].name, why(omission, targets[index].track)])
+  }
+
   if not left_out.is_empty() {
     text.add("\nLeft out of the order:\n{indented_table(left_out, [])}")
   }
@@ -90,11 +93,12 @@ fn agenda_text(night: Night, targets: [Target], agenda: Agenda, layout: Layout) 
   text
 }
 
-fn why(omission: Omission) -> Text {
+fn why(omission: Omission, track: Track) -> Text {
+  caveat = if track.gaps().is_empty() { "" } else { " (on unchecked positions)" }
   match omission {
-    :no_room => "no room"
+    :no_room => "no room{caveat}"
     :positions_missing => "positions are missing"
-    :no_window(length) => "no window of {length} min"
+    :no_window(length) => "no window of {length} min{caveat}"
   }
 }
 
