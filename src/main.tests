@@ -1225,6 +1225,38 @@ test "a history from the far future only uses up a daily limit for a day" {
   })
 }
 
+// ## A server that fails to answer
+
+const unanswered = "the server failed to answer"
+
+const four_alike = [
+  ("A", still(60.0, 30.0)),
+  ("B", still(60.0, 30.0)),
+  ("C", still(60.0, 30.0)),
+  ("D", still(60.0, 30.0)),
+]
+
+fn targets_asked_for() -> Text { Peers.queries.map(query => query["target"]).join("") }
+
+test "a server that fails two requests in a row is asked for nothing more" {
+  with_curves(four_alike, () => {
+    Peers.script = List.filled(12, Answer { status: 502 })
+    run = run_command("setup.json 2027-01-07 {each("", "--order")}")
+    expect targets_asked_for() == "AAABBB"
+    expect_stopped(run, ["A", "B", "C", "D"], unanswered, 6)
+  })
+}
+
+test "a server that fails every other request is asked for them all" {
+  with_curves(four_alike, () => {
+    Peers.script = List.filled_by(8, i => Answer { status: if i % 4 == 3 { 200 } else { 502 } })
+    run = plan()
+    expect targets_asked_for() == "AAABCCCD"
+    expect headings(run) == ["02:05-09:02  B  (417 min)", "02:05-09:02  D  (417 min)"]
+    expect_stopped(run, ["A", "C"], unanswered, 8)
+  })
+}
+
 // ## A wait that the server asked an earlier run for
 
 test "a later run stops while the wait has over an hour left, and then waits it out" {
