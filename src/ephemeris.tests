@@ -169,6 +169,49 @@ test "errors, hangs and broken replies cost one query, and not the next" {
   expect run.answers == [Answer.failed(:no_answer), both_rows()]
 }
 
+type Silence = gateway_error | request_timeout | hang | reset
+
+fn Silence.steps(self) -> List<Step> {
+  match self {
+    :gateway_error => reply(502)
+    :request_timeout => reply(408)
+    :hang => []
+    :reset => [Step { action: :reset }]
+  }
+}
+
+// How a query ends if it's answered, which is after up to two tries that aren't.
+table Ending | status: Int | body: Str {
+  positions  | 200         | two_rows
+  garbled    | 200         | "<html>"
+  unknown    | 404         | ""
+  forbidden  | 403         | ""
+}
+
+type Retries = Int where 0 <= it <= 2
+data QueryDraw { silences: [Silence; 3], answered: (Retries, Ending)? }
+
+test "the fetching stops at two unanswered queries in a row, and at nothing less" (
+  draws: [QueryDraw; 6],
+) {
+  marks = draws.map(draw => if draw.answered is none { "x" } else { "." }).join("")
+  sent = if marks.find_bytes("xx") is some(at) { draws[..at + 2] } else { draws[..] }
+  var replies = List<List<Step>>()
+  for draw in sent {
+    tries = draw.silences.map(Silence.steps)
+    replies.append(match draw.answered {
+      some((retries, ending)) => tries[..retries] + [reply(ending.status, ending.body)]
+      none => tries
+    })
+  }
+
+  run = session(replies, queries: draws.size, budget: 50)
+  expect run.requests_left == 50 - replies.size
+  for i, answer in run.answers {
+    expect (answer == Answer.failed(:no_answer)) == (i >= sent.size or draws[i].answered is none)
+  }
+}
+
 test "a body that trickles in is given up on after 20 s in all" {
   var trickle: List<Step> = [test_peers.send(0, "HTTP/1.1 200 OK\r\ncontent-length: 99\r\n\r\n")]
   for _ in 0..10 { trickle.push(test_peers.send(6000, " ")) }
