@@ -69,7 +69,8 @@
   a sign, and one that rounds to zero has a plus.
 - A change of exactly 12 hours of right ascension between two rows counts as west.
 - A request that gets a 408, a 429, a 5xx or no answer within 20 s is tried three times in all. Any
-  other failure isn't retried. Either way its span is reported as unrefined, and the run goes on.
+  other failure isn't retried. Either way its span is reported as unrefined, with the reason for its
+  last try, and the run goes on unless all fetching stops.
 - A try that can't connect counts in the budget and the window. Only a request that's held back is
   free. So a server that's down can use up a small daily limit.
 - A reply that breaks off counts as no answer. If it gave no length, it's taken for a wrong reply,
@@ -83,7 +84,8 @@
 - If the clock is set back to before a request or a wait, that counts from the next run's start.
 - A redirect isn't followed, and counts as a rejected request.
 - All fetching stops, and the plan so far is printed, if a third try gets a 429 or can't connect, if
-  the next request would have to wait over an hour, or if the history of requests can't be saved.
+  two requests in a row end as "the server failed to answer", if the next request would have to wait
+  over an hour, or if the history of requests can't be saved.
 - The safety margin is a tenth of the window, up to 1 s, and 1 s more at most under a limit of over
   4,096 requests. The hour is for each request, so a run may wait several times.
 - A spent budget is the reason given even if the next request would have had a long wait, unless a

@@ -165,6 +165,11 @@ The reply has J2000 positions as seen from the site, in degrees and in order:
 
 404 means that the target is unknown, and 429 that the planner should wait.
 
+If two requests in a row, each after its three tries, end as "the server failed to answer", the
+planner stops fetching and prints the plan so far. What's left gets that same reason. A request that
+ends in any other way starts the count again. So two neighboring targets that the server fails on
+stop the run too, even if it would answer for the rest.
+
 ## What's proved, and what's only tested
 A position is "checked" if its span's midpoints are within your tolerance of the interpolation. The
 proofs take the planner's own measure of that as given, and its own astronomy too. They also stop
@@ -236,7 +241,7 @@ Only tested:
   disk holds.
 - That a request is sent as soon as there's room. Under a limit of over 4,096 requests in a long
   window, it can be minutes late, which REVIEWS.md lists as a bug.
-- The rules for retries and Retry-After.
+- The rules for retries and Retry-After, and the stop after two requests with no answer.
 - That the server's waits bind later runs, over generated series of replies, kills and reruns.
 - The reason that a run gives when it stops, and the time that it says to try again.
 - That a plan which is waiting to be read holds up no other run.

@@ -19,7 +19,8 @@ pub type Ephemeris {
   pacer: Pacer,
   observer: Site,
   pub readonly requests_left: Size,
-  stopped_by: Reason? = none,  // trouble that any other request would meet too
+  stopped_by: Reason? = none,         // trouble that any other request would meet too
+  last_was_unanswered: Bool = false,  // the last query had all its tries, and ended with no answer
 }
 
 pub fn Ephemeris.new(take pacer: Pacer, observer: Site, budget: Size) -> Ephemeris {
@@ -38,6 +39,7 @@ pub fn Ephemeris.positions(edit self, query: Query) -> List<Position> fails Reas
   }
 
   if @stopped_by is some(reason) { fail reason }
+  follows_unanswered = replace(edit @last_was_unanswered, false)
   var trouble = Reason.no_answer
   for _ in 0..max_tries {
     if @requests_left == 0 { fail Reason.out_of_budget }
@@ -65,7 +67,9 @@ pub fn Ephemeris.positions(edit self, query: Query) -> List<Position> fails Reas
     if @stopped_by is some(reason) { fail reason }
   }
 
-  if trouble is :unreachable | :throttled { fail @stop(trouble) }
+  // One query with no answer may be that target's trouble, but two in a row are the server's.
+  if trouble is :unreachable | :throttled or follows_unanswered { fail @stop(trouble) }
+  @last_was_unanswered = true
   fail trouble
 }
 

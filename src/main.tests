@@ -1247,6 +1247,16 @@ test "a server that fails two requests in a row is asked for nothing more" {
   })
 }
 
+test "a server that breaks during refinement leaves the plan so far" {
+  with_curves(bent_and_still, () => {
+    Peers.script = List.filled_by(50, i => Answer { status: if i < 2 { 200 } else { 502 } })
+    run = plan()
+    expect headings(run) == ["02:05-03:05  A  (60 min)", "02:05-09:02  B  (417 min)"]
+    expect run.exit_code == 1
+    expect run.stdout.ends_with(":\n  03:05-13:01  A  {unanswered}\n\nRequests: 8 of 50\n")
+  })
+}
+
 test "a server that fails every other request is asked for them all" {
   with_curves(four_alike, () => {
     Peers.script = List.filled_by(8, i => Answer { status: if i % 4 == 3 { 200 } else { 502 } })
