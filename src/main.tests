@@ -40,7 +40,17 @@ fn Curve.position_at(self, second: Int) -> Position {
   position(if ra < 0.0 { ra + 360.0 } else { ra }, @dec[0] + @dec[1] * m + @dec[2] * n * n)
 }
 
-data Answer { status: Int, retry_after: Int? = none }
+// With `clock_ahead`, Retry-After is a date, by a clock that's so far ahead of the planner's.
+data Answer { status: Int, retry_after: Int? = none, clock_ahead: Duration? = none }
+
+fn Answer.headers(self, now: Moment) -> List<(Text, Text)> {
+  seconds = @retry_after else return []
+  ahead = @clock_ahead else return [("retry-after", "{seconds}")]
+  [
+    ("date", time.format_http(now + ahead)),
+    ("retry-after", time.format_http(now + ahead + 1s * seconds)),
+  ]
+}
 
 fn Answer.asked_wait(self, window: Duration) -> Duration? {
   if @retry_after is some(seconds) { 1s * seconds } else if @status == 429 { window } else { none }
@@ -72,8 +82,7 @@ FakeServer is Peers {
       if answer.asked_wait(@window) is some(asked) { @asked_until = request.at + min(asked, 24h) }
     }
 
-    var headers = List<(Text, Text)>()
-    if answer.retry_after is some(seconds) { headers.push(("retry-after", "{seconds}")) }
+    headers = answer.headers(request.at)
     if answer.status != 200 { return FakeResponse { status: answer.status, headers } }
 
     target = request.query["target"]
@@ -1360,6 +1369,25 @@ test "runs at the same time all obey a wait that one of them was told" {
     Peers.script = [Answer { status: 429, retry_after: 7200 }]
     runs = simulate(only: [], () => tasks.map_index(3, _ => plan()))
     expect runs.all(run => run.exit_code == 1) and Peers.arrivals_ms.size == 1
+  })
+}
+
+// ## A wait until a date
+
+test "a wait until a date is as long as the server meant, whether its clock is behind or ahead" {
+  with_limit(9, 1, ["A"], () => {
+    Peers.script = [Answer { status: 429, retry_after: 5, clock_ahead: each(-5m, 5m) }]
+    expect plan().exit_code == 0 and (Peers.arrivals_ms[1] - Peers.arrivals_ms[0]) / 1000 == 5
+  })
+}
+
+test "a long wait until a date that my clock has passed stops this run and the next" {
+  with_limit(9, 1, ["A"], () => {
+    Peers.script = [Answer { status: 429, retry_after: 7200, clock_ahead: -3h }]
+    first = plan_in(0s)
+    expect_stopped(first, ["A"], refusing, 1)
+    expect first.stderr.contains("2027-01-07 22:01")
+    expect_stopped(plan_in(0s), ["A"], refusing, 0)
   })
 }
 
