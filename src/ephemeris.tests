@@ -2,6 +2,7 @@ import client
 import fake_net
 import system { FakeDisk }
 import test_peers { Step, with_peers }
+import time
 import ./helpers { kitt_peak, moment, position }
 import ./pacing { RateLimit }
 
@@ -113,6 +114,42 @@ test "whatever the status, no request is sent sooner than Retry-After says" (
   } else {
     expect run.answers[1] == Answer.failed(:throttled)
   }
+}
+
+// From 1970 to the year 9000.
+type ServerSeconds = Int where 0 <= it <= 221_845_392_000
+type SecondsLater = Int where -3600 <= it <= 3600
+
+test "whatever the server's clock, a date asks for the time from the reply's Date to it" (
+  drawn: Status,
+  clock: ServerSeconds,
+  later: SecondsLater,
+) {
+  status = each(drawn, 200, 429)
+  sent = Moment.from_seconds(clock)
+  header =
+    "date: {time.format_http(sent)}\r\nretry-after: {time.format_http(sent + 1s * later)}\r\n"
+  run = session([reply(status, two_rows, header), reply(200, two_rows)], queries: 2, budget: 2)
+  expect run.seconds[1] == max(later, 0) + if status >= 500 { 30 } else { 0 }
+}
+
+test "a Date may be in any of HTTP's formats" {
+  date = each("Sunday, 06-Nov-94 08:49:37 GMT", "Sun Nov  6 08:49:37 1994")
+  header = "Date: {date}\r\nRetry-After: Sun, 06 Nov 1994 08:49:44 GMT\r\n"
+  expect session([reply(429, header: header), reply(200, two_rows)]).seconds == [0, 7]
+}
+
+test "without a readable Date, a date goes by the planner's clock" {
+  date = each("", "date: \r\n", "date: yesterday\r\n", "date: Sun, 06 Nov 1994 08:49:37 PST\r\n")
+  until = (Clock.now() + 10m).round_up(1s)
+  header = "{date}retry-after: {time.format_http(until)}\r\n"
+  _ = session([reply(429, header: header), reply(200, two_rows)])
+  expect until <= Clock.now() < until + 2s
+}
+
+test "a Retry-After in seconds doesn't depend on the Date" {
+  header = "date: Sun, 06 Nov {each(1994, 2094)} 08:49:37 GMT\r\nretry-after: 7\r\n"
+  expect session([reply(429, header: header), reply(200, two_rows)]).seconds == [0, 7]
 }
 
 // What follows a reply's Retry-After. The last is never finished, and its connection stays open.

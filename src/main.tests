@@ -1411,7 +1411,8 @@ table Status  | code: Int {
 }
 
 type Few = Int where 1 <= it <= 4
-data AnswerDraw { status: Status, retry_after: Length? }
+type Seconds = Int where -1_000_000_000 <= it <= 1_000_000_000
+data AnswerDraw { status: Status, retry_after: Length?, clock_ahead: Seconds? }
 data RunDraw { idle: Length, is_killed: Bool }
 
 // Lets a run go on until it ends, or kills it in its first wait. It's never killed just as a reply
@@ -1433,6 +1434,7 @@ test "whatever the replies and kills, every wait is obeyed, and none of over an 
     Peers.script = answers.map(answer => Answer {
       status: answer.status.code,
       retry_after: answer.retry_after?.seconds,
+      clock_ahead: answer.clock_ahead.map(seconds => 1s * seconds),
     })
 
     for draw in runs {
