@@ -154,6 +154,10 @@ The server asks for a wait by Retry-After on any reply, or by a 429 without it, 
 window. That binds later runs too, even if the run that was told is killed while it waits. A wait is
 forgotten 24 hours after it was asked for, so that a wrong one can't lock you out for good.
 
+A Retry-After that's a date asks for the time from the reply's Date to it, or for no wait if it's no
+later. So the server's clock needn't agree with yours. If the reply has no readable Date, the
+planner goes by your clock.
+
 ## The server
 The planner sends this to EPHEMERIS_URL, for `count` positions that are `step` seconds apart:
 
@@ -242,7 +246,7 @@ Only tested:
 - That a request is sent as soon as there's room. Under a limit of over 4,096 requests in a long
   window, it can be minutes late, which REVIEWS.md lists as a bug.
 - The rules for retries and Retry-After, and the stop after two requests with no answer.
-- That the server's waits bind later runs, over generated series of replies, kills and reruns.
+- That the server's waits bind later runs, over generated series of replies, clocks, kills and reruns.
 - The reason that a run gives when it stops, and the time that it says to try again.
 - That a plan which is waiting to be read holds up no other run.
 - Reading the setup and reporting its mistakes, and choosing what to fetch.

@@ -6,6 +6,7 @@
 import io
 import rate_limit { WindowLimit, micros_of }
 import tasks
+import time
 import web
 import ./history { AskedWait, History, wait_kept_for }
 import ./tally { Tally }
@@ -175,8 +176,11 @@ fn read_whole(edit call: web.Call) -> web.Response fails web.SendResult {
   web.Response { ..call.response, body }
 }
 
+// A date in Retry-After is by the server's clock, which only the reply's Date shows.
 fn retry_after(response: web.Response) -> Duration? {
-  response.retry_after(Clock.now(), limit: wait_kept_for)
+  now = Clock.now()
+  sent_at = if response.header("date") is some(date) { time.parse_http(date, now) } else { none }
+  response.retry_after(sent_at else now, limit: wait_kept_for)
 }
 
 // Any reply may ask for a wait. A 429 that doesn't say how long is given a whole window to clear.
