@@ -1058,22 +1058,27 @@ test "a history with more requests than the limit counts the newest" {
   })
 }
 
+// Runs the story with none of the variables that choose the state folder.
+fn with_no_state_folder(story: fn()) {
+  variables: [Str] = ["EPHEMERIS_URL={peer_address("ephemeris")}"]
+  scenarios.run(main, autostart: false, settings: variables, () => {
+    write_file("setup.json", setup_file(["Slow"], 50))
+    story()
+  })
+}
+
 test "the history is kept where README.md says" {
   (variable, folder) = each(
     ("HOME=/me", "/me/.local/state"),
     ("HOME=/me LOCALAPPDATA=/apps", "/apps"),
     ("HOME=/me LOCALAPPDATA=/apps XDG_STATE_HOME=/state", "/state"),
+    ("HOME=/me XDG_STATE_HOME=state", "/me/.local/state"),
+    ("HOME=/me XDG_STATE_HOME=~/.local/state", "/me/.local/state"),
   )
-  scenarios.run(
-    main,
-    autostart: false,
-    settings: ["EPHEMERIS_URL={peer_address("ephemeris")}"],
-    () => {
-      write_file("setup.json", setup_file(["Slow"], 50))
-      expect run_command("{variable} setup.json 2027-01-07").exit_code == 0
-      expect read_file(history_file().replace("/state", folder)) is not none
-    },
-  )
+  with_no_state_folder(() => {
+    expect run_command("{variable} setup.json 2027-01-07").exit_code == 0
+    expect read_file(history_file().replace("/state", folder)) is not none
+  })
 }
 
 test "a history from the far future only delays a run by two minutes" {

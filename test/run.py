@@ -22,13 +22,15 @@ def serve(port, **options):
     return server
 
 
-def start(server, *arguments):
+def start(server, *arguments, folder=None, **variables):
     settings = {
+        **os.environ,
         "EPHEMERIS_URL": f"http://127.0.0.1:{server.server_port}",
         "XDG_STATE_HOME": os.path.abspath("state"),
+        **variables,
     }
     command = [os.environ["PROGRAM"], *arguments]
-    return subprocess.Popen(command, env={**os.environ, **settings}, stdout=subprocess.PIPE, text=True)
+    return subprocess.Popen(command, cwd=folder, env=settings, stdout=subprocess.PIPE, text=True)
 
 
 def finish(run, exit_code, seconds=100):
@@ -139,6 +141,21 @@ def the_demo_with_rates(port):
     assert 11.68 <= float(row[4]) <= 11.70 and -31.1 <= float(row[5]) <= -30.9, plan
 
 
+def runs_from_two_folders_share_the_limit(port):
+    server = serve(port, max_requests=1, window_seconds=86400)
+    setup = json.loads((DEMO / "setup.json").read_text())
+    setup["targets"] = ["Demo Slow"]
+    setup["server"] = {"max_requests": 1, "window_seconds": 86400, "budget": 8}
+    daily = pathlib.Path("daily.json").resolve()
+    daily.write_text(json.dumps(setup))
+
+    for folder, state, exit_code in ("a", "state", 0), ("b", "state", 1), ("c", "~/.local/state", 1):
+        os.mkdir(folder)
+        variables = {"XDG_STATE_HOME": state, "LOCALAPPDATA": "apps", "HOME": os.path.abspath("home")}
+        plan = finish(start(server, daily, "2027-01-07", folder=folder, **variables), exit_code)
+        assert len(server.arrivals) == 1 and not os.listdir(folder), plan
+
+
 # Writes large.json, and returns a server for its 100 targets, which never set.
 def serve_large_setup(port):
     asteroids = {f"A{i}": (i * 3.6, -60, 0.001) for i in range(100)}
@@ -196,3 +213,4 @@ a_plan_that_waits_to_be_read_holds_up_no_other_run(int(os.environ["PORT"]) + 2)
 the_demo_in_order(int(os.environ["PORT"]) + 3)
 many_fast_targets_in_order_in_the_longest_night(int(os.environ["PORT"]) + 4)
 the_demo_with_rates(int(os.environ["PORT"]) + 5)
+runs_from_two_folders_share_the_limit(int(os.environ["PORT"]) + 6)
