@@ -1081,6 +1081,41 @@ test "the history is kept where README.md says" {
   })
 }
 
+test "the history is under the first absolute path, and with none there's no request" {
+  // Each variable is unset, empty, relative or absolute.
+  [xdg, apps, home]: [Str?; 3] = [
+    each(none, "", "state", "~/.local/state", "/state"),
+    each(none, "./apps", "/apps"),
+    each(none, "", "~", "../me", "/me"),
+  ]
+
+  var command = ""
+  for (name, value) in [("XDG_STATE_HOME", xdg), ("LOCALAPPDATA", apps), ("HOME", home)] {
+    if value is some(text) { command.add("{name}={text} ") }
+  }
+
+  with_no_state_folder(() => {
+    run = run_command("{command}setup.json 2027-01-07")
+    saved =
+      main_host().edit_disk(disk => disk.files.keys().filter(name => name.contains("planner")))
+    if xdg != "/state" and apps != "/apps" and home != "/me" {
+      expect run.exit_code == 2 and run.stdout == "" and run.stderr.contains("HOME: ")
+      expect Peers.arrivals_ms.is_empty() and saved.is_empty()
+    } else {
+      folder = if xdg == "/state" {
+        "/state"
+      } else if apps == "/apps" {
+        "/apps"
+      } else {
+        "/me/.local/state"
+      }
+
+      expect run.exit_code == 0 and saved.has(history_file().replace("/state", folder))
+      expect saved.all(name => name.starts_with(folder))
+    }
+  })
+}
+
 test "a history from the far future only delays a run by two minutes" {
   with_setup(["Slow"], 50, () => {
     write_file(history_file(), json.object().put("arrivals", ["2090-01-01T00:00:00Z"; 9]).finish())
