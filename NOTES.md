@@ -15,11 +15,11 @@
    none of it is scheduled.
 4. A run never makes more requests than my budget, retries included.
 5. The server never receives more requests than its limit allows in any window, even if I run the
-   planner again at once, or twice at the same time.
+   planner again at once, twice at the same time, or from another folder.
 6. The planner never begins a wait of over an hour, margin aside, for the server's limit or at the
    server's asking. I get the plan so far instead.
 7. The server gets no request while a wait that it asked for in the last 24 hours is still running,
-   however often I run the planner, and however far its Date is from my clock.
+   however often I run the planner, from any folder, and however far its Date is from my clock.
 8. With `--order`, I'm never asked to be in two places at once. Blocks are at least `slew_minutes`
    apart, and each is exactly as long as I asked.
 9. Every minute of a block keeps to my limits, on positions that were checked.

@@ -139,7 +139,8 @@ demo/setup.json is an example. Angles are in degrees, and a field with no defaul
 
 The times of recent requests, and any wait that the server asked for, are kept in
 ~/.local/state/asteroid-planner (or under XDG_STATE_HOME or LOCALAPPDATA), so that both hold from
-one run to the next.
+one run to the next. XDG_STATE_HOME comes first, then LOCALAPPDATA and then HOME, and one that isn't
+an absolute path is ignored. If that leaves none, the planner makes no request, and exits with 2.
 
 ## Waiting
 The planner waits up to an hour for the server's limit, or when the server asks it to. If the next
@@ -242,7 +243,7 @@ Only tested:
   setups, they're then compared with the windows of a run without `--order`.
 - That every window at the server stays within its limit, with late and lost requests, kills, disk
   failures, reruns with other limits and several runs at once. That includes what the history on
-  disk holds.
+  disk holds, and that it's the same history from any folder.
 - That a request is sent as soon as there's room. Under a limit of over 4,096 requests in a long
   window, it can be minutes late, which REVIEWS.md lists as a bug.
 - The rules for retries and Retry-After, and the stop after two requests with no answer.

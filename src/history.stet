@@ -35,11 +35,16 @@ pub type History {
   pub wait: AskedWait? = none,  // from the latest reply, and part of every save
 }
 
+// A relative path would give each working folder a history of its own.
 pub fn state_folder() -> Path {
-  settings.path("XDG_STATE_HOME/asteroid-planner")
-    else settings.path("LOCALAPPDATA/asteroid-planner")
-    else settings.path("HOME/.local/state/asteroid-planner")
-    else fail settings.invalid("HOME", "it isn't set")
+  if_absolute(settings.path("XDG_STATE_HOME/asteroid-planner"))
+    else if_absolute(settings.path("LOCALAPPDATA/asteroid-planner"))
+    else if_absolute(settings.path("HOME/.local/state/asteroid-planner"))
+    else fail settings.invalid("HOME", "it isn't set to an absolute path")
+}
+
+fn if_absolute(take path: Path?) -> Path? {
+  if path is some(given) and given.display().starts_with("/") { path } else { none }
 }
 
 // Waits for any other run that's using this server.
