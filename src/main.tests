@@ -563,6 +563,24 @@ test "with --order, the setup's mistakes are reported before the missing server"
   })
 }
 
+test "the tolerance, the step and the server's limit are checked before the missing server" {
+  with_setup([], 0, () => {
+    (fields, options, complaint) = each(
+      (`"tolerance_arcsec": 0,`, "", "tolerance_arcsec"),
+      (`"tolerance_arcsec": 0.5, "step_minutes": 720,`, "--order", "EPHEMERIS_URL isn't set"),
+      (`"step_minutes": 1441,`, "--order", "step_minutes"),
+      ("", "", "EPHEMERIS_URL isn't set"),
+    )
+    (max_requests, window_seconds, budget) = each((9, 1, 8), (5000, 2_592_000, 9999))
+    setup = setup_file(["A", "B"], budget)
+      .replace(`3,"window_seconds":60`, "{max_requests},\"window_seconds\":{window_seconds}")
+      .replace(`"targets"`, "{fields} \"targets\"")
+    write_file("setup.json", setup)
+    run = run_command("EPHEMERIS_URL= setup.json 2027-01-07 {options}")
+    expect run.exit_code == 2 and run.stdout == "" and run.stderr.contains(complaint)
+  })
+}
+
 const four_stars = [("A", 0.0, 30.0), ("B", 325.0, 30.0), ("C", 325.0, 30.0), ("D", 100.0, -70.0)]
 
 test "a block slides to let a later target in, and the rest are left out with their reasons" {
