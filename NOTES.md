@@ -1,10 +1,9 @@
 # Notes
 
 ## Open questions
-- **Which way should the rate go if a target moves over 12 hours of right ascension between two
-  rows?** That takes a pass near a pole or a very close flyby, and a large `--every`. It goes the
-  short way, as rule 2 says, so it reaches the next row but runs against the target's own motion. A
-  smaller `--every` mends that.
+- **Should "No window found for:" mark unchecked positions too, without `--order`?** The ticket only
+  asks that of the order's reasons, so that list is as it was. A target in it may have unrefined
+  spans, but they're listed below it, and the exit code is then 1.
 
 ## Rules that must always hold
 1. In every minute that I'm told to observe, the target is within my airmass limit, above my
@@ -57,24 +56,28 @@
   and the exit code is 1, even if no block wanted it.
 - Every target gets its coarse request, in the setup's order, before any span is fetched again. Then
   the spans with the most minutes that look observable go first. With `--order`, only a span that a
-  block is on is fetched again: the first-listed target's, and of those the earliest.
+  block is on is fetched again: the first-listed target's, and of those the earliest. So on a short
+  budget, adding a last target can cost the first its block.
 - A target's replies are compared at every time that any two of them share, even one past dawn. A
   reply that isn't the positions that were asked for isn't compared.
-- The order judges an unchecked span by its latest positions, with a checked span's margins.
+- The order judges an unchecked span by its latest positions, with a checked span's margins. It
+  spends no spare budget to confirm a reason that rests on them.
 - Once the fetching has stopped, the order gives up one span at a time, and is worked out afresh
   after each. Each span that a block tries is reported with the reason for the stop, and the rest as
   "the order doesn't need it".
 - Rates are worked out from the positions before they're rounded for printing, which are whole
   milliarcseconds. Each is rounded to the nearest, with a half going away from zero. Every rate has
   a sign, and one that rounds to zero has a plus.
-- A change of exactly 12 hours of right ascension between two rows counts as west.
+- If a target moves over 12 hours of right ascension between two rows, its rate still goes the short
+  way, against its own motion, with no warning. A change of exactly 12 hours counts as west.
 - A request that gets a 408, a 429, a 5xx or no answer within 20 s is tried three times in all. Any
   other failure isn't retried. Either way its span is reported as unrefined, with the reason for its
   last try, and the run goes on unless all fetching stops.
 - A try that can't connect counts in the budget and the window. Only a request that's held back is
   free. So a server that's down can use up a small daily limit.
-- A reply that breaks off counts as no answer. If it gave no length, it's taken for a wrong reply,
-  and isn't retried.
+- A reply that breaks off counts as no answer. One with no length or chunks ends when its connection
+  is closed, so if that's cut short, it's taken for a wrong reply and isn't retried. But over HTTPS,
+  it counts as no answer and is retried, whole or not, unless the server ends it with close_notify.
 - The wait after a 429 without Retry-After is one window of the run that was told, with the margin.
   After a 5xx, the run that was told begins its Retry-After once the 30 s below have passed.
 - A wait is saved as soon as its reply has been read. Later runs don't know of it if the run is
@@ -86,8 +89,11 @@
 - All fetching stops, and the plan so far is printed, if a third try gets a 429 or can't connect, if
   two requests in a row end as "the server failed to answer", if the next request would have to wait
   over an hour, or if the history of requests can't be saved.
-- The safety margin is a tenth of the window, up to 1 s, and 1 s more at most under a limit of over
-  4,096 requests. The hour is for each request, so a run may wait several times.
+- The safety margin is a tenth of the window, up to 1 s. The hour is for each request, so a run may
+  wait several times.
+- Under a limit of over 4,096 requests, each may also count for up to a 4,096th of the window too
+  long. The hour allows 1 s for that. So in a long window, a run may wait although there's room,
+  stop although there would be room within the hour, or name a time to try again that's too late.
 - A spent budget is the reason given even if the next request would have had a long wait, unless a
   Retry-After of over an hour came in that same run.
 - Standard error also says when the next request can be sent after a third try gets a 429.
@@ -99,7 +105,8 @@
 - Runs that use the same server take turns, and a turn ends before the plan is printed. Requests by
   others aren't known, and a clock that's set forward makes earlier runs' requests and waits look
   older than they are.
-- A run waits for another's turn however long that takes, even if it's over an hour.
+- A run waits for another's turn however long that takes, even if it's over an hour. So one that's
+  suspended in its turn, as by Ctrl-Z, holds up every other.
 - The newest 10,000 requests are remembered, and any others that are in the last run's window. So
   only a limit of over 10,000, after a run with a shorter window, may not count them all.
 - A damaged or unreadable history stops the run before any request.

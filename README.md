@@ -175,6 +175,13 @@ planner stops fetching and prints the plan so far. What's left gets that same re
 ends in any other way starts the count again. So two neighboring targets that the server fails on
 stop the run too, even if it would answer for the rest.
 
+## Limits
+- Under a limit of over 4,096 requests in a long window, a request may be minutes late. That's by up
+  to a 4,096th of the window, which is 11 minutes of 30 days. The server's limit still holds.
+- Over HTTPS, a reply needs a length or chunks, or it may count as no answer.
+- Rates go the short way, even against the target's motion. That happens if it moves over 12 hours
+  of right ascension between two rows, and a smaller `--every` mends it.
+
 ## What's proved, and what's only tested
 A position is "checked" if its span's midpoints are within your tolerance of the interpolation. The
 proofs take the planner's own measure of that as given, and its own astronomy too. They also stop
@@ -209,7 +216,8 @@ Proved, and where each proof stops:
   only tested.
 - **Revised orbits.** Once any two of the replies that are kept for a target are over your tolerance
   apart for one time, none of its minutes has a checked position, so it has no window or block. That
-  every reply is kept, the reason that's given, and that its requests stop are only tested.
+  every reply is kept, the measure of how far apart they are, the reason that's given, and that its
+  requests stop are only tested.
 - **The budget.** A run never makes more requests than your setup's budget, retries included, and
   uses the network for nothing else. It asks for no redirects or reused connections, which could add
   requests unseen.
@@ -244,10 +252,10 @@ Only tested:
 - That every window at the server stays within its limit, with late and lost requests, kills, disk
   failures, reruns with other limits and several runs at once. That includes what the history on
   disk holds, and that it's the same history from any folder.
-- That a request is sent as soon as there's room. Under a limit of over 4,096 requests in a long
-  window, it can be minutes late, which REVIEWS.md lists as a bug.
+- That a request is sent as soon as there's room, under a limit of up to 4,096 requests.
 - The rules for retries and Retry-After, and the stop after two requests with no answer.
-- That the server's waits bind later runs, over generated series of replies, clocks, kills and reruns.
+- That the server's waits bind later runs, over generated series of replies, clocks, kills and
+  reruns.
 - The reason that a run gives when it stops, and the time that it says to try again.
 - That a plan which is waiting to be read holds up no other run.
 - Reading the setup and reporting its mistakes, and choosing what to fetch.

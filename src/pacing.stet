@@ -24,7 +24,8 @@ pub const max_wait: Duration = 1h
 // Why the next request would have to wait longer than that.
 pub type LongWait = asked_for | limit_used_up
 
-// Under a larger limit, requests are counted in groups, which adds up to 0.9 s to an hour's wait.
+// Under a larger limit, requests are counted in groups. That adds up to a 4,096th of the window to
+// a wait, which is 0.9 s for a window of an hour.
 const exactly_counted = 4096
 
 const timeout: Duration = 20s
