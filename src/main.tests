@@ -87,13 +87,17 @@ FakeServer is Peers {
 
     target = request.query["target"]
     if not @flybys.has(target) and not @curves.has(target) { return FakeResponse { status: 404 } }
-    step = request.query["step"].to_int() else panic("the step is a number")
-    count = request.query["count"].to_int() else panic("the count is a number")
-    start = moment(request.query["start"])
     shift = @shift(target)
-    rows = List.filled_by(count, i => @row(target, start + 1s * step * i, shift))
+    rows = times_in(request.query).map(at => @row(target, at, shift))
     FakeResponse { headers, body: json.object().raw_list("positions", rows).finish() }
   }
+}
+
+fn times_in(query: Map<Text, Text>) -> List<Moment> {
+  (some(step), some(count)) =
+    (query["step"].to_int(), query["count"].to_int()) else panic("they're numbers")
+  start = moment(query["start"])
+  List.filled_by(count, i => start + 1s * step * i)
 }
 
 // Returns the first time at which one more request would keep to the wait and the limit.
@@ -878,13 +882,6 @@ test "a target that the server moves by no more than the tolerance keeps its win
     expect headings(run) == ["02:05-09:25  A  (440 min)", "02:05-09:02  B  (417 min)"]
     expect run.exit_code == 0 and Peers.arrivals_ms.size == 12
   })
-}
-
-fn times_in(query: Map<Text, Text>) -> List<Moment> {
-  (some(step), some(count)) =
-    (query["step"].to_int(), query["count"].to_int()) else panic("they're numbers")
-  start = moment(query["start"])
-  List.filled_by(count, i => start + 1s * step * i)
 }
 
 // Returns how many of a target's replies it took for two to be over 10 arcseconds apart.
