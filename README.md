@@ -4,7 +4,8 @@ Plans a night of observing fast near-Earth asteroids. It fetches each target's p
 steps from an ephemeris server, and fetches a span again wherever a midpoint is too far off the
 interpolation. It then prints the windows in which each target is low enough in airmass and far
 enough from the moon, with positions to point at. With `--order`, it gives each target one block of
-one telescope's time instead. `--rates` adds the rates to set on a mount.
+one telescope's time instead, since different targets' windows may overlap. `--rates`
+adds the rates to set on a mount.
 
 ## Running it
 This builds it, and plans a night against a stand-in server with made-up asteroids:
@@ -168,7 +169,8 @@ The reply has J2000 positions as seen from the site, in degrees and in order:
 
     {"positions": [{"time": "2027-01-08T02:05:00Z", "ra": 359.947, "dec": 30.0}, ...]}
 
-404 means that the target is unknown, and 429 that the planner should wait.
+404 means that the target is unknown, and 429 that the planner should wait. The planner speaks only
+this protocol, so a public service such as JPL Horizons needs an adapter.
 
 If two requests in a row, each after its three tries, end as "the server failed to answer", the
 planner stops fetching and prints the plan so far. What's left gets that same reason. A request that
