@@ -15,6 +15,7 @@ import ./order { SlewMinutes }
 import ./printed { Printed, Row }
 import ./setup { Server, TimedEntry }
 import ./sun_moon
+import ./whole_runs/setup_file { SetupFile, setup_for }
 
 with scenarios
 
@@ -130,19 +131,15 @@ with Peers = FakeServer {}
 
 // ## Running the planner
 
-fn setup_file(targets: [Str], budget: Int) -> Text {
-  json.object()
-    .raw("site", `{"latitude": 31.96, "longitude": -111.6}`)
-    .raw("limits", `{"max_airmass": 2, "min_moon_separation": 30}`)
-    .raw_list("targets", targets.map(name => json.quote(name)))
-    .raw("server", "\{\"max_requests\": 3, \"window_seconds\": 60, \"budget\": {budget}\}")
-    .finish()
+// Runs the story on a machine that has the planner, and no setup yet.
+fn with_planner(variables: [Str] = ["XDG_STATE_HOME=/state"], story: fn()) {
+  url = "EPHEMERIS_URL={peer_address("ephemeris")}"
+  scenarios.run(main, autostart: false, settings: variables + [url[..]], story)
 }
 
-fn with_setup(targets: [Str], budget: Int, story: fn()) {
-  variables: [Str] = ["EPHEMERIS_URL={peer_address("ephemeris")}", "XDG_STATE_HOME=/state"]
-  scenarios.run(main, autostart: false, settings: variables, () => {
-    write_file("setup.json", setup_file(targets, budget))
+fn with_setup(setup: SetupFile, story: fn()) {
+  with_planner(() => {
+    setup.write()
     story()
   })
 }
@@ -152,7 +149,7 @@ fn plan() -> CommandResult { run_command("setup.json 2027-01-07 --every 120") }
 // ## Tests
 
 test "it prints a plan" {
-  with_setup(["Fast", "Slow", "Southern"], 50, () => {
+  with_setup(setup_for(["Fast", "Slow", "Southern"]), () => {
     run = plan()
     expect run.exit_code == 0
     expect run.stdout == """
@@ -183,7 +180,7 @@ test "it prints a plan" {
 }
 
 test "when the budget runs out, the unrefined spans are reported and not scheduled" {
-  with_setup(["Fast", "Vulcan"], 4, () => {
+  with_setup(setup_for(["Fast", "Vulcan"], 4), () => {
     run = plan()
     expect run.exit_code == 1 and Peers.arrivals_ms.size == 4
     expect run.stdout == """
@@ -209,7 +206,7 @@ test "when the budget runs out, the unrefined spans are reported and not schedul
 }
 
 test "with the server down, nothing is scheduled" {
-  with_setup(["Fast", "Slow"], 50, () => {
+  with_setup(setup_for(["Fast", "Slow"]), () => {
     set_peer("ephemeris", :down)
     run = plan()
     expect run.exit_code == 1 and not run.stdout.contains("Airmass")
@@ -218,7 +215,7 @@ test "with the server down, nothing is scheduled" {
 }
 
 test "a flaky server gets no more than its limit and the budget" {
-  with_setup(["Fast", "Slow"], 8, () => {
+  with_setup(setup_for(["Fast", "Slow"], 8), () => {
     set_peer("ephemeris", :flaky(40))
     expect simulate(only: [], () => plan()).exit_code == 1
     expect Peers.arrivals_ms.size <= 8
@@ -226,7 +223,7 @@ test "a flaky server gets no more than its limit and the budget" {
 }
 
 test "a mistake by the user costs no request" {
-  with_setup(["Slow"], 50, () => {
+  with_setup(setup_for(["Slow"]), () => {
     write_file("empty.json", "\{\}")
     (command, complaint) = each(
       ("missing.json 2027-01-07", "no such file"),
@@ -243,16 +240,14 @@ test "a mistake by the user costs no request" {
 }
 
 test "the user is shown the name of an unknown field" {
-  with_setup(["Slow"], 50, () => {
-    (neighbor, name, shown) = each(
-      (`"max_airmass"`, "moon", "limits.moon"),
-      (`"latitude"`, "height", "site.height"),
-      (`"budget"`, "retries", "server.retries"),
-      (`"targets"`, "tolerance", "tolerance"),
-      (`"targets"`, `clear\u001b[2J`, `clear\x5cu001b[2J`),
-    )
-    setup = setup_file(["Slow"], 50).replace(neighbor, "\"{name}\": 3, {neighbor}")
-    write_file("setup.json", setup)
+  (field, shown) = each(
+    ("limits.moon", "limits.moon"),
+    ("site.height", "site.height"),
+    ("server.retries", "server.retries"),
+    ("tolerance", "tolerance"),
+    ("clear\u{1b}[2J", `clear\x5cu001b[2J`),
+  )
+  with_setup(setup_for(["Slow"]).set(field, 3), () => {
     run = plan()
     expect run.exit_code == 2 and run.stdout == "" and run.stderr.contains("isn't allowed here")
     expect run.stderr.starts_with("asteroid-planner: \"{shown}\": ")
@@ -260,24 +255,13 @@ test "the user is shown the name of an unknown field" {
   })
 }
 
-// Returns the usual setup with these obstacles, each as its two azimuths and its altitude.
-fn setup_with_horizon(obstacles: [(F64, F64, F64)]) -> Text {
-  horizon = obstacles.map(((from, to, top)) => {
-    json.object().put("from_azimuth", from).put("to_azimuth", to).put("altitude", top).finish()
-  })
-
-  setup_file(["Slow"], 8)
-    .replace(`"max_airmass"`, "\"horizon\": [{horizon.join(",")}], \"max_airmass\"")
-}
-
 test "an obstacle with no width is refused, and the message says which and what to write" {
-  with_setup([], 0, () => {
-    (obstacles, name): (List<(F64, F64, F64)>, Str) = each(
-      ([(360.0, 0.0, 60.0)], "limits.horizon[0]"),
-      ([(270.0, 300.0, 40.0), (90.0, 90.0, 60.0)], "limits.horizon[1]"),
-      ([(0.0, 0.0, 20.0)], "limits.horizon[0]"),
-    )
-    write_file("setup.json", setup_with_horizon(obstacles))
+  (obstacles, name): (List<(F64, F64, F64)>, Str) = each(
+    ([(360.0, 0.0, 60.0)], "limits.horizon[0]"),
+    ([(270.0, 300.0, 40.0), (90.0, 90.0, 60.0)], "limits.horizon[1]"),
+    ([(0.0, 0.0, 20.0)], "limits.horizon[0]"),
+  )
+  with_setup(setup_for(["Slow"], 8).with_horizon(obstacles), () => {
     run = run_command("{each("", "EPHEMERIS_URL= ")}setup.json 2027-01-07")
     expect run.exit_code == 2 and run.stdout == "" and Peers.arrivals_ms.is_empty()
     expect run.stderr.contains(name) and run.stderr.contains("0 to 360 is all the way around")
@@ -285,9 +269,8 @@ test "an obstacle with no width is refused, and the message says which and what 
 }
 
 test "an obstacle may be thin, go all the way around, or begin or end at north" {
-  with_setup([], 0, () => {
-    obstacles = [(0.0, 360.0, 20.0), (90.0, 90.5, 60.0), (360.0, 10.0, 30.0), (350.0, 0.0, 30.0)]
-    write_file("setup.json", setup_with_horizon(obstacles))
+  obstacles = [(0.0, 360.0, 20.0), (90.0, 90.5, 60.0), (360.0, 10.0, 30.0), (350.0, 0.0, 30.0)]
+  with_setup(setup_for(["Slow"], 8).with_horizon(obstacles), () => {
     run = run_command("EPHEMERIS_URL= setup.json 2027-01-07")
     expect run.exit_code == 2 and run.stdout == "" and run.stderr.contains("EPHEMERIS_URL")
     expect plan().exit_code == 0
@@ -295,9 +278,8 @@ test "an obstacle may be thin, go all the way around, or begin or end at north" 
 }
 
 test "a night that never gets dark costs no request" {
-  with_setup(["Slow"], 50, () => {
-    write_file("north.json", setup_file(["Slow"], 50).replace("31.96", "60"))
-    expect run_command("north.json 2027-06-21")
+  with_setup(setup_for(["Slow"]).set("site.latitude", 60), () => {
+    expect run_command("setup.json 2027-06-21")
       == CommandResult { stdout: "It doesn't get dark on 2027-06-21.\n" }
     expect Peers.arrivals_ms.is_empty()
   })
@@ -305,43 +287,38 @@ test "a night that never gets dark costs no request" {
 
 // ## Each setting reaches the plan
 
-// Plans with one part of the usual setup replaced, and with a row for every 30 minutes by default.
-fn plan_with(target: Str, usual: Str, changed: Str) -> Printed {
-  setup = setup_file([target], 50)
-  expect setup.contains(usual)
-  write_file("setup.json", setup.replace(usual, changed))
+// Reads back a plan that has no unrefined spans, and a row for every 30 minutes by default.
+fn complete_plan() -> Printed {
   run = run_command("setup.json 2027-01-07")
   expect run.exit_code == 0
   Printed.read(run.stdout)
 }
 
 test "a target's window ends when the moon gets too near" {
-  with_setup([], 0, () => {
-    // It sets at about 05:00, and is 85.9 degrees from the moon at dusk and 84.4 by then.
-    (limit, ends) = each(("0", [178]), ("85", [107]), ("86", List<Int>()))
-    printed = plan_with("Slow", `separation":30`, "separation\": {limit}")
-    expect printed.windows.map(window => window.end) == ends
+  // It sets at about 05:00, and is 85.9 degrees from the moon at dusk and 84.4 by then.
+  (limit, ends) = each((0, [178]), (85, [107]), (86, List<Int>()))
+  with_setup(setup_for(["Slow"]).set("limits.min_moon_separation", limit), () => {
+    expect complete_plan().windows.map(window => window.end) == ends
   })
 }
 
 test "the night is as long as max_sun_altitude makes it" {
-  with_setup([], 0, () => {
-    printed = plan_with("Fast", `"max_airmass"`, `"max_sun_altitude": -6, "max_airmass"`)
+  with_setup(setup_for(["Fast"]).set("limits.max_sun_altitude", -6), () => {
+    printed = complete_plan()
     expect printed.start == moment("2027-01-08T01:05:00Z") and printed.minute_count == 776
   })
 }
 
 test "the tolerance decides how much is fetched again" {
-  with_setup([], 0, () => {
-    (target, tolerance, requests) = each(("Fast", 10, 12), ("Fast", 600, 1), ("Slow", 10, 1))
-    printed = plan_with(target, `"targets"`, "\"tolerance_arcsec\": {tolerance}, \"targets\"")
-    expect printed.requests == requests
+  (target, tolerance, requests) = each(("Fast", 10, 12), ("Fast", 600, 1), ("Slow", 10, 1))
+  with_setup(setup_for([target]).set("tolerance_arcsec", tolerance), () => {
+    expect complete_plan().requests == requests
   })
 }
 
 test "the first request is for the setup's site and step, over the whole night" {
-  with_setup([], 0, () => {
-    printed = plan_with("Slow", "-111.6}", `-111.6, "elevation": 2096}, "step_minutes": 20`)
+  with_setup(setup_for(["Slow"]).set("site.elevation", 2096).set("step_minutes", 20), () => {
+    printed = complete_plan()
     expect printed.rows.map(row => row.minute) == [0, 30, 60, 90, 120, 150, 177]
     [query] = Peers.queries else panic("there's one request")
     expect ["latitude", "longitude", "elevation", "start", "step", "count"].map(name => query[name])
@@ -350,13 +327,11 @@ test "the first request is for the setup's site and step, over the whole night" 
 }
 
 test "without --order, the lengths of blocks change neither the plan nor the requests" {
-  with_setup(["Fast", "Slow"], 50, () => {
+  setup = setup_for(["Fast", "Slow"])
+  with_setup(setup, () => {
     usual = plan()
     queries = copy Peers.queries
-    setup = setup_file(["Fast", "Slow"], 50)
-      .replace(`"Fast"`, `{"name": "Fast", "minutes": 1440}`)
-      .replace(`"targets"`, `"block_minutes": 1, "slew_minutes": 1440, "targets"`)
-    write_file("setup.json", setup)
+    setup.with_minutes("Fast", 1440).set("block_minutes", 1).set("slew_minutes", 1440).write()
     timed = plan()
     expect timed.exit_code == 0 and timed.stdout == usual.stdout
     expect Peers.queries == queries + queries
@@ -364,8 +339,8 @@ test "without --order, the lengths of blocks change neither the plan nor the req
 }
 
 test "requests are paced by the setup's limit" {
-  with_setup([], 0, () => {
-    _ = plan_with("Fast", `3,"window_seconds":60`, `1,"window_seconds":3000`)
+  with_setup(setup_for(["Fast"]).with_server_limit(1, 3000), () => {
+    _ = complete_plan()
     expect (Peers.arrivals_ms[1] - Peers.arrivals_ms[0]) / 1000 == 3001
   })
 }
@@ -515,8 +490,7 @@ test "a printed plan is true of the real sky, whatever the setup" (
 ) {
   setup = draw.setup()
   evening = set_drawn_sky(draw, flyby, days)
-  with_setup([], 0, () => {
-    write_file("setup.json", json.encode(setup))
+  with_setup(SetupFile.of(setup), () => {
     run = run_command("setup.json {evening} --every 1")
     printed = Printed.read(run.stdout)
     expect run.exit_code == if printed.gaps.is_empty() { 0 } else { 1 }
@@ -529,16 +503,7 @@ test "a printed plan is true of the real sky, whatever the setup" (
 
 // ## An order of work
 
-// Writes the usual setup with these entries, and other fields that end in a comma.
-fn write_setup(entries: Str, fields: Str = "") {
-  setup = setup_file([], 8).replace(`"targets":[]`, "{fields} \"targets\": [{entries}]")
-  write_file("setup.json", setup)
-}
-
-fn order_of(entries: Str, fields: Str = "", variables: Str = "") -> CommandResult {
-  write_setup(entries, fields)
-  run_command("{variables}setup.json 2027-01-07 --order")
-}
+fn plan_in_order() -> CommandResult { run_command("setup.json 2027-01-07 --order") }
 
 fn set_stars(stars: [(Str, F64, F64)]) {
   Peers.flybys = Map.of(stars, ((name, ra, dec)) => {
@@ -551,35 +516,30 @@ fn headings(run: CommandResult) -> List<Text> {
 }
 
 test "with --order, the setup's mistakes are reported before the missing server" {
-  with_setup([], 0, () => {
-    (entries, fields, complaint) = each(
-      (`"A", {"name": "B", "minutes": 0}`, "", "targets[1]"),
-      (`"A", "B", {"name": "A", "minutes": 45}`, "", "no repeats"),
-      (`"A"`, `"block_minutes": 30, "slew_minutes": -1,`, "slew_minutes"),
-      (
-        `{"name": "A", "minutes": 1440}, "B", {"name": "C", "minutes": 1}`,
-        `"block_minutes": 1, "slew_minutes": 0,`,
-        "EPHEMERIS_URL isn't set",
-      ),
-    )
-    run = order_of(entries, fields, "EPHEMERIS_URL= ")
+  extremes = setup_for(["A", "B", "C"]).with_minutes("A", 1440).with_minutes("C", 1)
+  (setup, complaint) = each(
+    (setup_for(["A", "B"]).with_minutes("B", 0), "targets[1]"),
+    (setup_for(["A", "B", "A"]).with_minutes("A", 45), "no repeats"),
+    (setup_for(["A"]).set("block_minutes", 30).set("slew_minutes", -1), "slew_minutes"),
+    (extremes.set("block_minutes", 1).set("slew_minutes", 0), "EPHEMERIS_URL isn't set"),
+  )
+  with_setup(setup, () => {
+    run = run_command("EPHEMERIS_URL= setup.json 2027-01-07 --order")
     expect run.exit_code == 2 and run.stdout == "" and run.stderr.contains(complaint)
   })
 }
 
 test "the tolerance, the step and the server's limit are checked before the missing server" {
-  with_setup([], 0, () => {
-    (fields, options, complaint) = each(
-      (`"tolerance_arcsec": 0,`, "", "tolerance_arcsec"),
-      (`"tolerance_arcsec": 0.5, "step_minutes": 720,`, "--order", "EPHEMERIS_URL isn't set"),
-      (`"step_minutes": 1441,`, "--order", "step_minutes"),
-      ("", "", "EPHEMERIS_URL isn't set"),
-    )
-    (max_requests, window_seconds, budget) = each((9, 1, 8), (5000, 2_592_000, 9999))
-    setup = setup_file(["A", "B"], budget)
-      .replace(`3,"window_seconds":60`, "{max_requests},\"window_seconds\":{window_seconds}")
-      .replace(`"targets"`, "{fields} \"targets\"")
-    write_file("setup.json", setup)
+  (max_requests, window_seconds, budget) = each((9, 1, 8), (5000, 2_592_000, 9999))
+  usual = setup_for(["A", "B"], budget).with_server_limit(max_requests, window_seconds)
+  extreme = usual.set("tolerance_arcsec", 0.5).set("step_minutes", 720)
+  (setup, options, complaint) = each(
+    (usual.set("tolerance_arcsec", 0), "", "tolerance_arcsec"),
+    (extreme, "--order", "EPHEMERIS_URL isn't set"),
+    (usual.set("step_minutes", 1441), "--order", "step_minutes"),
+    (usual, "", "EPHEMERIS_URL isn't set"),
+  )
+  with_setup(setup, () => {
     run = run_command("EPHEMERIS_URL= setup.json 2027-01-07 {options}")
     expect run.exit_code == 2 and run.stdout == "" and run.stderr.contains(complaint)
   })
@@ -588,9 +548,9 @@ test "the tolerance, the step and the server's limit are checked before the miss
 const four_stars = [("A", 0.0, 30.0), ("B", 325.0, 30.0), ("C", 325.0, 30.0), ("D", 100.0, -70.0)]
 
 test "a block slides to let a later target in, and the rest are left out with their reasons" {
-  with_setup([], 0, () => {
-    set_stars(four_stars)
-    run = order_of(`"A", "B", "C", "D"`, `"block_minutes": 30,`)
+  set_stars(four_stars)
+  with_setup(setup_for(["A", "B", "C", "D"], 8).set("block_minutes", 30), () => {
+    run = plan_in_order()
     expect run.exit_code == 0 and Peers.arrivals_ms.size == 4
     expect run.stdout == """
       Dark from 2027-01-08 02:05 to 2027-01-08 13:01 UTC
@@ -616,27 +576,27 @@ test "a block slides to let a later target in, and the rest are left out with th
 }
 
 test "with no time to slew, blocks touch, and of two that tie the first-listed goes first" {
-  with_setup([], 0, () => {
-    set_stars(four_stars)
-    entries = `"A", {"name": "B", "minutes": 15}, {"name": "C", "minutes": 15}, "D"`
-    expect headings(order_of(entries, `"block_minutes": 30, "slew_minutes": 0,`))
+  set_stars(four_stars)
+  setup = setup_for(["A", "B", "C", "D"], 8).with_minutes("B", 15).with_minutes("C", 15)
+  with_setup(setup.set("block_minutes", 30).set("slew_minutes", 0), () => {
+    expect headings(plan_in_order())
       == ["02:05-02:20  B  (15 min)", "02:20-02:35  C  (15 min)", "02:35-03:05  A  (30 min)"]
   })
 }
 
 test "a block is around its transit, and gives way to a neighbor's" {
-  with_setup([], 0, () => {
-    set_stars([("E", 110.0, 0.0), ("F", 112.0, 0.0)])
-    expect headings(order_of(`{"name": "E", "minutes": 45}`)) == ["07:15-08:00  E  (45 min)"]
-    expect headings(order_of(`{"name": "E", "minutes": 45}, "F"`))
-      == ["07:07-07:52  E  (45 min)", "07:54-08:14  F  (20 min)"]
+  set_stars([("E", 110.0, 0.0), ("F", 112.0, 0.0)])
+  with_setup(setup_for(["E"], 8).with_minutes("E", 45), () => {
+    expect headings(plan_in_order()) == ["07:15-08:00  E  (45 min)"]
+    setup_for(["E", "F"], 8).with_minutes("E", 45).write()
+    expect headings(plan_in_order()) == ["07:07-07:52  E  (45 min)", "07:54-08:14  F  (20 min)"]
   })
 }
 
 test "a long wait ends the fetching for an order too, and says when to try again" {
   with_limit(2, 86_400, ["Fast", "Slow"], () => {
     Peers.flybys = usual_flybys
-    run = run_command("setup.json 2027-01-07 --order")
+    run = plan_in_order()
     expect run.exit_code == 1 and headings(run) == ["02:05-02:25  Slow  (20 min)"]
     expect Printed.read(run.stdout).left_out == [("Fast", "positions are missing")]
     expect run.stdout.contains(used_up) and run.stderr.count("2027-01-08 20:01 UTC") == 1
@@ -662,8 +622,7 @@ test "a printed order is true of the real sky, whatever the setup" (
   }
 
   evening = set_drawn_sky(draw, flyby, days)
-  with_setup([], 0, () => {
-    write_file("setup.json", json.encode(setup))
+  with_setup(SetupFile.of(setup), () => {
     run = run_command("setup.json {evening} --order --every 1")
     printed = Printed.read(run.stdout)
     expect run.exit_code == u8(printed.gaps.size > run.stdout.count("the order doesn't need it"))
@@ -689,7 +648,7 @@ test "a printed order is true of the real sky, whatever the setup" (
 // ## The rates to set on a mount
 
 // The curves count their minutes from when it gets dark.
-fn plan_of_curves(entries: Str, options: Str, fields: Str = "") -> Text {
+fn plan_of_curves(options: Str) -> Text {
   Peers.epoch = moment("2027-01-08T02:05:00Z")
   Peers.curves = Map.of_pairs([
     ("G", Curve { ra: [325.0, 0.01, 0.0], dec: [30.0, -0.005, 0.0] }),
@@ -698,7 +657,6 @@ fn plan_of_curves(entries: Str, options: Str, fields: Str = "") -> Text {
     ("W", Curve { ra: [325.0, -0.000001, 0.0], dec: [30.0, -0.000001, 0.0] }),
   ])
 
-  write_setup(entries, fields)
   run = run_command("setup.json 2027-01-07 {options}")
   expect run.exit_code == 0
   run.stdout
@@ -713,30 +671,29 @@ fn rates_in(plan: Str) -> List<Text> {
 }
 
 test "--rates takes no value, and goes with the other options" {
-  with_setup([], 0, () => {
-    (entries, arguments, complaint) = each(
-      (`"A"`, "setup.json 2027-01-07 --rates", "EPHEMERIS_URL isn't set"),
-      (
-        `"A", {"name": "B", "minutes": 1}`,
-        "--rates --order setup.json 2027-01-07 --every 5",
-        "EPHEMERIS_URL isn't set",
-      ),
-      (`"A"`, "setup.json 2027-01-07 --rates=5", "--rates doesn't take a value"),
-      (`"A"`, "setup.json 2027-01-07 --rates --every 0", "--every must be at least 1"),
-    )
-    write_setup(entries)
+  (setup, arguments, complaint) = each(
+    (setup_for(["A"]), "setup.json 2027-01-07 --rates", "EPHEMERIS_URL isn't set"),
+    (
+      setup_for(["A", "B"]).with_minutes("B", 1),
+      "--rates --order setup.json 2027-01-07 --every 5",
+      "EPHEMERIS_URL isn't set",
+    ),
+    (setup_for(["A"]), "setup.json 2027-01-07 --rates=5", "--rates doesn't take a value"),
+    (setup_for(["A"]), "setup.json 2027-01-07 --rates --every 0", "--every must be at least 1"),
+  )
+  with_setup(setup, () => {
     run = run_command("EPHEMERIS_URL= {arguments}")
     expect run.exit_code == 2 and run.stdout == "" and run.stderr.contains(complaint)
   })
 }
 
 test "--help lists --rates" {
-  with_setup([], 0, () => { expect run_command("--help").stdout.contains("  --rates  ") })
+  with_planner(() => { expect run_command("--help").stdout.contains("  --rates  ") })
 }
 
 test "the rates come after Arcsec/min, aligned to the right" {
-  with_setup([], 0, () => {
-    expect plan_of_curves(`"G"`, "--order --rates").contains("""
+  with_setup(setup_for(["G"], 8), () => {
+    expect plan_of_curves("--order --rates").contains("""
       02:05-02:25  G  (20 min)
         UTC    RA          Dec        Arcsec/min  RA s/min  Dec arcsec/min  Airmass  Moon
         02:05  21:40:00.0  +30:00:00        36.0    +2.400          -18.00     1.64  63.9
@@ -748,8 +705,8 @@ test "the rates come after Arcsec/min, aligned to the right" {
 }
 
 test "a block of one minute has one row, with that minute's rates" {
-  with_setup([], 0, () => {
-    expect plan_of_curves(`{"name": "G", "minutes": 1}`, "--order --rates").contains("""
+  with_setup(setup_for(["G"], 8).with_minutes("G", 1), () => {
+    expect plan_of_curves("--order --rates").contains("""
       02:05-02:06  G  (1 min)
         UTC    RA          Dec        Arcsec/min  RA s/min  Dec arcsec/min  Airmass  Moon
         02:05  21:40:00.0  +30:00:00        36.0    +2.400          -18.00     1.64  63.9
@@ -760,19 +717,19 @@ test "a block of one minute has one row, with that minute's rates" {
 }
 
 test "on a curved path, the rates depend on --every" {
-  with_setup([], 0, () => {
+  with_setup(setup_for(["H"], 8).set("step_minutes", 4), () => {
     (minutes, expected): (Int, List<Text>) = each(
       (10, ["02:05 -0.240 +1.80", "02:15 -0.696 +5.22", "02:24 -0.936 +7.02"]),
       (30, ["02:05 -0.456 +3.42", "02:24 -0.936 +7.02"]),
     )
-    text = plan_of_curves(`"H"`, "--order --rates --every {minutes}", `"step_minutes": 4,`)
+    text = plan_of_curves("--order --rates --every {minutes}")
     expect text.contains("02:05-02:25  H") and rates_in(text) == expected
   })
 }
 
 test "windows have rates too, and one that rounds to zero has a plus" {
-  with_setup([], 0, () => {
-    text = plan_of_curves(`"S", "W"`, "--rates")
+  with_setup(setup_for(["S", "W"], 8), () => {
+    text = plan_of_curves("--rates")
     zeros = ["02:05", "02:35", "02:42"].map(time => "{time} +0.000 +0.00")
     expect text.contains("02:05-02:43  S") and text.contains("02:05-02:43  W")
     expect rates_in(text) == zeros + zeros
@@ -820,8 +777,7 @@ test "each row's rates lead to the next row, and nothing else changes, whatever 
 ) {
   evening = set_drawn_sky(draw, flyby, days)
   command = "setup.json {evening} --every {row_minutes}{if is_ordered { " --order" } else { "" }}"
-  with_setup([], 0, () => {
-    write_file("setup.json", json.encode(draw.setup()))
+  with_setup(SetupFile.of(draw.setup()), () => {
     usual = run_command(command)
     queries = copy Peers.queries
     wait(2m)  // Otherwise the second run would have to wait for the first one's window.
@@ -846,7 +802,7 @@ const moved = "the server changed its positions"
 fn with_curves(curves: [(Str, Curve)], story: fn()) {
   Peers.epoch = moment("2027-01-08T02:05:00Z")
   Peers.curves = Map.of(curves, ((name, curve)) => (Text(name), curve))
-  with_setup(curves.map(((name, _)) => name), 50, story)
+  with_setup(setup_for(curves.map(((name, _)) => name)), story)
 }
 
 // A's first hour passes the midpoint check, and each later one has to be fetched again.
@@ -868,7 +824,7 @@ test "a target that the server moves is given up, and the others go on" {
 test "a target that the server moves gives up its place in the order" {
   with_curves(bent_and_still, () => {
     Peers.shifts["A"] = [0, 300]
-    run = run_command("setup.json 2027-01-07 --order")
+    run = plan_in_order()
     expect headings(run) == ["04:08-04:28  B  (20 min)"]
     expect Printed.read(run.stdout).left_out == [("A", "positions are missing")]
     expect_stopped(run, ["A"], moved, 3)
@@ -918,9 +874,7 @@ test "a target is given up just when any two of its replies put it in two places
     Peers.shifts[target] = [0] + drawn[i].map(shift => shift.arcseconds)
   }
 
-  with_setup([], 0, () => {
-    setup = setup_file(targets, 12).replace(`"targets"`, `"block_minutes": 100, "targets"`)
-    write_file("setup.json", setup)
+  with_setup(setup_for(targets, 12).set("block_minutes", 100), () => {
     run = run_command("setup.json 2027-01-07 {if is_ordered { "--order" } else { "" }}")
     printed = Printed.read(run.stdout)
     for target in targets {
@@ -943,7 +897,7 @@ test "a target is given up just when any two of its replies put it in two places
 test "no window is marked as a guess if the target's night wasn't all checked" {
   swinging = Curve { ..still(225.0, -5.0), swing: (460.0, 60.0) }
   with_curves([("A", swinging), ("D", still(100.0, -70.0))], () => {
-    run = run_command("setup.json 2027-01-07 --order")
+    run = plan_in_order()
     expect run.exit_code == 0 and Peers.arrivals_ms.size == 2
     expect run.stdout.contains("""
       Left out of the order:
@@ -958,9 +912,8 @@ test "no window is marked as a guess if the target's night wasn't all checked" {
 test "no room is marked as a guess if the target's night wasn't all checked" {
   swinging = Curve { ..still(20.0, -20.0), swing: (140.0, -20.0) }
   with_curves([("S", still(105.0, 32.0)), ("E", still(110.0, 0.0)), ("F", swinging)], () => {
-    setup = setup_file(["S", "E", "F"], 50).replace(`"S"`, `{"name": "S", "minutes": 540}`)
-    write_file("setup.json", setup)
-    run = run_command("setup.json 2027-01-07 --order")
+    setup_for(["S", "E", "F"]).with_minutes("S", 540).write()
+    run = plan_in_order()
     expect run.exit_code == 0 and Peers.arrivals_ms.size == 3
     expect Printed.read(run.stdout).left_out
       == [("E", "no room"), ("F", "no room (on unchecked positions)")]
@@ -976,8 +929,7 @@ test "a reason stands alone just when the whole night was checked, and then it's
 ) {
   setup = Setup { ..draw.setup(), block_minutes: length, slew_minutes: slew }
   evening = set_drawn_sky(draw, flyby, days)
-  with_setup([], 0, () => {
-    write_file("setup.json", json.encode(setup))
+  with_setup(SetupFile.of(setup), () => {
     ordered = Printed.read(run_command("setup.json {evening} --order").stdout)
     plain = Printed.read(run_command("setup.json {evening}").stdout)
     for (target, reason) in ordered.left_out {
@@ -1003,39 +955,37 @@ fn history_file() -> Text {
 }
 
 test "a second run waits for the first one's window, and no longer" {
-  with_setup(["Slow", "Southern"], 50, () => {
+  with_setup(setup_for(["Slow", "Southern"]), () => {
     expect plan().exit_code == 0 and plan().exit_code == 0
     expect Peers.arrivals_ms.map(ms => (ms - Peers.arrivals_ms[0]) / 1000) == [0, 0, 0, 61]
   })
 }
 
 test "a run counts the requests of an earlier one that had a shorter window" {
-  with_setup(["Slow", "Southern"], 50, () => {
+  with_setup(setup_for(["Slow", "Southern"]), () => {
     // One request in 20 s keeps to the server's three a minute too.
-    gentle = setup_file(["Slow", "Southern", "Vulcan"], 50)
-      .replace(`3,"window_seconds":60`, `1,"window_seconds":20`)
-    write_file("gentle.json", gentle)
+    setup_for(["Slow", "Southern", "Vulcan"]).with_server_limit(1, 20).write("gentle.json")
     expect run_command("gentle.json 2027-01-07").exit_code == 1 and plan().exit_code == 0
     expect Peers.arrivals_ms.map(ms => (ms - Peers.arrivals_ms[0]) / 1000) == [0, 21, 42, 61, 82]
   })
 }
 
 test "runs at the same time share the limit" {
-  with_setup(["Slow", "Southern"], 50, () => {
+  with_setup(setup_for(["Slow", "Southern"]), () => {
     runs = simulate(only: [], () => tasks.map_index(3, _ => plan()))
     expect runs.all(run => run.exit_code == 0) and Peers.arrivals_ms.size == 6
   })
 }
 
 test "a run that's killed, or whose disk or server fails, is still counted by the next" {
-  with_setup(["Slow", "Southern"], 50, () => {
+  with_setup(setup_for(["Slow", "Southern"]), () => {
     _ = simulate(() => plan())
     expect plan().exit_code == 0 and plan().exit_code == 0
   })
 }
 
 test "a request that arrives after its run was killed is counted from then" {
-  with_setup(["Slow", "Southern"], 50, () => {
+  with_setup(setup_for(["Slow", "Southern"]), () => {
     set_peer("ephemeris", :slow(25s))
     killed = start_command("setup.json 2027-01-07")
     wait(1s)
@@ -1047,7 +997,7 @@ test "a request that arrives after its run was killed is counted from then" {
 }
 
 test "a killed run's last request is allowed for as long as it could take to arrive" {
-  with_setup(["Slow", "Southern"], 50, () => {
+  with_setup(setup_for(["Slow", "Southern"]), () => {
     // Its reservation is slow to save, and it arrives 30 s after it would have timed out.
     set_disk_fault(:slow(1s))
     set_peer("ephemeris", :slow(50s))
@@ -1065,20 +1015,11 @@ test "a killed run's last request is allowed for as long as it could take to arr
 }
 
 test "a history with more requests than the limit counts the newest" {
-  with_setup(["Slow"], 50, () => {
+  with_setup(setup_for(["Slow"]), () => {
     began = Clock.now()
     arrivals = [55s, 54s, 53s, 30s, 20s, 10s].map(age => time.format(began - age))
     write_file(history_file(), json.object().put("arrivals", arrivals).finish())
     expect plan().exit_code == 0 and (Peers.arrivals_ms[0] - began.ms()) / 1000 == 31
-  })
-}
-
-// Runs the story with none of the variables that choose the state folder.
-fn with_no_state_folder(story: fn()) {
-  variables: [Str] = ["EPHEMERIS_URL={peer_address("ephemeris")}"]
-  scenarios.run(main, autostart: false, settings: variables, () => {
-    write_file("setup.json", setup_file(["Slow"], 50))
-    story()
   })
 }
 
@@ -1090,7 +1031,8 @@ test "the history is kept where README.md says" {
     ("HOME=/me XDG_STATE_HOME=state", "/me/.local/state"),
     ("HOME=/me XDG_STATE_HOME=~/.local/state", "/me/.local/state"),
   )
-  with_no_state_folder(() => {
+  with_planner(variables: [], () => {
+    setup_for(["Slow"]).write()
     expect run_command("{variable} setup.json 2027-01-07").exit_code == 0
     expect read_file(history_file().replace("/state", folder)) is not none
   })
@@ -1109,7 +1051,8 @@ test "the history is under the first absolute path, and with none there's no req
     if value is some(text) { command.add("{name}={text} ") }
   }
 
-  with_no_state_folder(() => {
+  with_planner(variables: [], () => {
+    setup_for(["Slow"]).write()
     run = run_command("{command}setup.json 2027-01-07")
     saved =
       main_host().edit_disk(disk => disk.files.keys().filter(name => name.contains("planner")))
@@ -1132,7 +1075,7 @@ test "the history is under the first absolute path, and with none there's no req
 }
 
 test "a history from the far future only delays a run by two minutes" {
-  with_setup(["Slow"], 50, () => {
+  with_setup(setup_for(["Slow"]), () => {
     write_file(history_file(), json.object().put("arrivals", ["2090-01-01T00:00:00Z"; 9]).finish())
     began = Clock.now()
     expect plan().exit_code == 0 and 1m < Clock.now() - began < 125s
@@ -1141,7 +1084,7 @@ test "a history from the far future only delays a run by two minutes" {
 }
 
 test "nothing is sent if the history is damaged" {
-  with_setup(["Slow"], 50, () => {
+  with_setup(setup_for(["Slow"]), () => {
     write_file(history_file(), "nonsense")
     run = plan()
     expect run.exit_code == 2 and run.stderr.contains("is damaged") and Peers.arrivals_ms.is_empty()
@@ -1149,7 +1092,7 @@ test "nothing is sent if the history is damaged" {
 }
 
 test "nothing is sent if the history can't be saved" {
-  with_setup(["Slow", "Southern"], 50, () => {
+  with_setup(setup_for(["Slow", "Southern"]), () => {
     main_host().edit_disk(disk => disk.free_bytes = 0)
     run = plan()
     expect run.stderr.count("can't save the history") == 1  // It doesn't go on trying.
@@ -1163,20 +1106,20 @@ test "nothing is sent if the history can't be saved" {
 const refusing = "the server is refusing more requests"
 const used_up = "the server's limit is used up"
 
-// Writes a setup of targets that need one request each, and gives the server the same limit.
-fn set_limit(max_requests: Int, window_seconds: Int, targets: [Str], budget: Int = 8) {
+// Gives the setup and the server the same limit, and targets that need one request each. The story
+// begins at 20:00:10 UTC on 2027-01-07.
+fn with_limit(
+  max_requests: Int,
+  window_seconds: Int,
+  targets: [Str],
+  budget: Int = 8,
+  story: fn(),
+) {
   Peers.max_requests = max_requests
   Peers.window = 1s * window_seconds
   Peers.flybys = Map.of(targets, name => (Text(name), usual_flybys["Slow"]))
-  limit = "{max_requests},\"window_seconds\":{window_seconds}"
-  write_file("setup.json", setup_file(targets, budget).replace(`3,"window_seconds":60`, limit))
-}
-
-// The story begins at 20:00:10 UTC on 2027-01-07.
-fn with_limit(max_requests: Int, window_seconds: Int, targets: [Str], story: fn()) {
-  with_setup([], 0, () => {
+  with_setup(setup_for(targets, budget).with_server_limit(max_requests, window_seconds), () => {
     move_clock(moment("2027-01-07T20:00:10Z") - Clock.now())
-    set_limit(max_requests, window_seconds, targets)
     story()
   })
 }
@@ -1268,8 +1211,7 @@ test "a run that needs no more requests isn't affected by a long wait" {
 }
 
 test "a spent budget is the reason before a long wait is, unless Retry-After gave that wait" {
-  with_limit(1, 86_400, [], () => {
-    set_limit(1, 86_400, ["A"], budget: 1)
+  with_limit(1, 86_400, ["A"], budget: 1, () => {
     (answer, reason) = each(
       (Answer { status: 408 }, "the request budget ran out"),
       (Answer { status: 429 }, "the request budget ran out"),
