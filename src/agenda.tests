@@ -1,13 +1,10 @@
 import random
-import ./helpers { Flyby, kitt_peak, night_at }
+import ./helpers { Flyby, kitt_peak, night_at, star, usual_limits }
 import ./intervals { Interval }
 import ./slow_order { Candidate }
 import ./tracks { Gap }
 
-const usual = Limits { max_airmass: 2.0, min_moon_separation: 30.0 }
 const tolerance = 10.0 / 3600.0
-
-fn star(ra: F64, dec: F64) -> Flyby { Flyby { ra, dec, minute: 0.0, minutes_to_45: 1e12 } }
 
 // Every hour of it fails the midpoint check, and one more request mends that.
 fn runner(ra: F64) -> Flyby {
@@ -44,9 +41,15 @@ fn Trial.answer(
 
 fn Trial.run(self, night: Night = night_at(kitt_peak, "2027-01-07")) -> Outcome {
   var requests = List<(Size, Grid)>()
-  (tracks, agenda) = settle(@lengths, @slew, night, usual, @step, tolerance, (target, grid) => {
-    @answer(edit requests, target, grid)
-  })
+  (tracks, agenda) = settle(
+    @lengths,
+    @slew,
+    night,
+    usual_limits,
+    @step,
+    tolerance,
+    (target, grid) => { @answer(edit requests, target, grid) },
+  )
 
   Outcome { tracks, agenda, requests }
 }
@@ -147,7 +150,7 @@ fn piece_at(pieces: [Piece], minute: Int) -> Piece {
 fn model_costs(pieces: [Piece], night: Night) -> List<Int?> {
   List.filled_by(night.minutes.size, minute => {
     sight = Sight.of(try piece_at(pieces, minute).span, tolerance, minute, night.minutes[minute])
-    if usual.allow(sight) { (sight.worst_airmass() * 1e9).round().to_int() } else { none }
+    if usual_limits.allow(sight) { (sight.worst_airmass() * 1e9).round().to_int() } else { none }
   })
 }
 

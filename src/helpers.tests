@@ -2,6 +2,7 @@ import time
 import ./equatorial { Position, unit_vector }
 import ./frames { Site }
 import ./intervals { Interval }
+import ./limits { Limits }
 import ./night { Night }
 import ./refinement { Grid }
 import ./spans { Span }
@@ -39,6 +40,11 @@ pub fn Flyby.positions(self, grid: Grid) -> List<Position> {
     i => @position_at(grid.start * 60 + i * grid.span_minutes * 15),
   )
 }
+
+// Returns a target that stands still.
+pub fn star(ra: F64, dec: F64) -> Flyby { Flyby { ra, dec, minute: 0.0, minutes_to_45: 1e12 } }
+
+pub const usual_limits = Limits { max_airmass: 2.0, min_moon_separation: 30.0 }
 
 pub const kitt_peak = Site { latitude: 31.96, longitude: -111.6, elevation: 2096.0 }
 

@@ -2,35 +2,34 @@ import vectors { Vec3, vec3 }
 import extra/space { Quat }
 import ./equatorial { unit_vector }
 import ./frames { Site }
-import ./helpers { equator_span, is_near, moment }
+import ./helpers { equator_span, is_near, moment, usual_limits }
 import ./sun_moon
 
-const open_site = Limits { max_airmass: 2.0, min_moon_separation: 30.0 }
 const high = Sight { altitude: 60.0, azimuth: 180.0, moon_separation: 90.0, blur: 0.03 }
 
 fn behind(from_azimuth: Azimuth, to_azimuth: Azimuth, sight: Sight) -> Bool {
   obstacle = Obstacle { from_azimuth, to_azimuth, altitude: 70.0 }
-  not Limits { ..open_site, horizon: [obstacle] }.allow(sight)
+  not Limits { ..usual_limits, horizon: [obstacle] }.allow(sight)
 }
 
 test "a target that could pass the airmass limit within the minute isn't allowed" {
   expect is_near(airmass(30.0), 2.0, 1e-12)
-  expect open_site.allow(Sight { ..high, altitude: 30.2 })
-  expect not open_site.allow(Sight { ..high, altitude: 30.1 })
-  expect not open_site.allow(Sight { ..high, altitude: 30.2, blur: 0.3 })
+  expect usual_limits.allow(Sight { ..high, altitude: 30.2 })
+  expect not usual_limits.allow(Sight { ..high, altitude: 30.1 })
+  expect not usual_limits.allow(Sight { ..high, altitude: 30.2, blur: 0.3 })
 }
 
 test "a target below the horizon isn't allowed, however loose the limit" {
-  loose = Limits { ..open_site, max_airmass: F64.max_value() }
+  loose = Limits { ..usual_limits, max_airmass: F64.max_value() }
   expect not loose.allow(Sight { ..high, altitude: each(0.0, -1.0, -60.0, -90.0) })
   expect not loose.allow(Sight { ..high, blur: each(100.0, 300.0, 400.0) })
 }
 
 test "a target that could be too near the moon isn't allowed" {
-  expect open_site.allow(Sight { ..high, moon_separation: 30.2 })
-  expect not open_site.allow(Sight { ..high, moon_separation: 30.1 })
-  expect not open_site.allow(Sight { ..high, moon_separation: 30.2, blur: 0.3 })
-  expect Limits { ..open_site, min_moon_separation: 0.0 }.allow(Sight {
+  expect usual_limits.allow(Sight { ..high, moon_separation: 30.2 })
+  expect not usual_limits.allow(Sight { ..high, moon_separation: 30.1 })
+  expect not usual_limits.allow(Sight { ..high, moon_separation: 30.2, blur: 0.3 })
+  expect Limits { ..usual_limits, min_moon_separation: 0.0 }.allow(Sight {
     ..high,
     moon_separation: 0.0,
   })

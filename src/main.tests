@@ -9,7 +9,7 @@ import server/scenarios {
 }
 import ./equatorial { Position, degrees_between, mas_per_degree, separation }
 import ./frames { Site, altitude, azimuth }
-import ./helpers { Flyby, FlybyDraw, Thousandths, busiest_window, date, moment, position }
+import ./helpers { Flyby, FlybyDraw, Thousandths, busiest_window, date, moment, position, star }
 import ./limits { Limits, Obstacle, has_width }
 import ./order { SlewMinutes }
 import ./printed { Printed, Row }
@@ -21,25 +21,29 @@ with scenarios
 
 // ## The fake server
 
-const usual_flybys: Map<Text, Flyby> = Map.of_pairs([
-  ("Slow", Flyby { ra: 0.0, dec: 30.0, minute: 180.0, minutes_to_45: 50_000.0 }),
-  ("Fast", Flyby { ra: 120.0, dec: 10.0, minute: 400.0, minutes_to_45: 900.0 }),
-  ("Southern", Flyby { ra: 100.0, dec: -70.0, minute: 0.0, minutes_to_45: 1e6 }),
-])
-
-// Each coordinate is a + bm + cn² degrees, where m is the time in minutes, and n is how far that's
-// past `bends_at`. A swing of (p, q) adds atan((m - p) / q) to the right ascension.
+// Each coordinate is a + bm + cn² degrees, where m is the minutes since it got dark on the usual
+// night, and n is how far that's past `bends_at`. A swing of (p, q) adds atan((m - p) / q) to the
+// right ascension.
 data Curve { ra: [F64; 3], dec: [F64; 3], bends_at: F64 = 0.0, swing: (F64, F64)? = none }
 
-fn still(ra: F64, dec: F64) -> Curve { Curve { ra: [ra, 0.0, 0.0], dec: [dec, 0.0, 0.0] } }
-
-fn Curve.position_at(self, second: Int) -> Position {
-  m = F64(second) / 60.0
+fn Curve.position_at(self, at: Moment) -> Position {
+  m = F64((at - moment("2027-01-08T02:05:00Z")).seconds()) / 60.0
   n = max(m - @bends_at, 0.0)
   swung = if @swing is some((p, q)) { ((m - p) / q).atan().to_degrees() } else { 0.0 }
   ra = @ra[0] + @ra[1] * m + @ra[2] * n * n + swung
   position(if ra < 0.0 { ra + 360.0 } else { ra }, @dec[0] + @dec[1] * m + @dec[2] * n * n)
 }
+
+type Motion = flyby(Flyby) | curve(Curve)
+
+// The targets that the server knows.
+type Catalog = Map<Text, Motion>
+
+const usual_catalog: Catalog = Map.of_pairs([
+  ("Slow", :flyby(Flyby { ra: 0.0, dec: 30.0, minute: 180.0, minutes_to_45: 50_000.0 })),
+  ("Fast", :flyby(Flyby { ra: 120.0, dec: 10.0, minute: 400.0, minutes_to_45: 900.0 })),
+  ("Southern", :flyby(Flyby { ra: 100.0, dec: -70.0, minute: 0.0, minutes_to_45: 1e6 })),
+])
 
 // With `clock_ahead`, Retry-After is a date, by a clock that's so far ahead of the planner's.
 data Answer { status: Int, retry_after: Int? = none, clock_ahead: Duration? = none }
@@ -57,10 +61,9 @@ fn Answer.asked_wait(self, window: Duration) -> Duration? {
   if @retry_after is some(seconds) { 1s * seconds } else if @status == 429 { window } else { none }
 }
 
-// The flybys and the curves count their minutes from `epoch`.
+// The flybys count their minutes from `epoch`.
 shared type FakeServer {
-  flybys: Map<Text, Flyby> = usual_flybys,
-  curves: Map<Text, Curve> = Map(),
+  catalog: Catalog = usual_catalog,
   epoch: Moment = moment("2027-01-08T00:00:00Z"),
   max_requests: Int = 3,
   window: Duration = 1m,
@@ -87,7 +90,7 @@ FakeServer is Peers {
     if answer.status != 200 { return FakeResponse { status: answer.status, headers } }
 
     target = request.query["target"]
-    if not @flybys.has(target) and not @curves.has(target) { return FakeResponse { status: 404 } }
+    if not @catalog.has(target) { return FakeResponse { status: 404 } }
     shift = @shift(target)
     rows = times_in(request.query).map(at => @row(target, at, shift))
     FakeResponse { headers, body: json.object().raw_list("positions", rows).finish() }
@@ -113,13 +116,16 @@ fn FakeServer.shift(self, target: Str) -> Int {
   shifts[min(@queries.count(query => query["target"] == target), shifts.size) - 1]
 }
 
-fn FakeServer.row(self, target: Str, at: Moment, shift: Int) -> Text {
-  second = (at - @epoch).seconds()
-  position = match @curves.get(target) {
-    some(curve) => curve.position_at(second)
-    none => @flybys[target].position_at(second)
+// Returns where a target really is, whatever the replies say.
+fn FakeServer.position_of(self, target: Str, at: Moment) -> Position {
+  match @catalog[target] {
+    :flyby(flyby) => flyby.position_at((at - @epoch).seconds())
+    :curve(curve) => curve.position_at(at)
   }
+}
 
+fn FakeServer.row(self, target: Str, at: Moment, shift: Int) -> Text {
+  position = @position_of(target, at)
   json.object()
     .put("time", time.format(at))
     .put("ra", F64(position.ra) / F64(mas_per_degree))
@@ -142,6 +148,13 @@ fn with_setup(setup: SetupFile, story: fn()) {
     setup.write()
     story()
   })
+}
+
+// Returns a plan that has to exit with 0.
+fn complete_plan(options: Str = "") -> Text {
+  run = run_command("setup.json 2027-01-07 {options}")
+  expect run.exit_code == 0
+  run.stdout
 }
 
 fn plan() -> CommandResult { run_command("setup.json 2027-01-07 --every 120") }
@@ -287,24 +300,17 @@ test "a night that never gets dark costs no request" {
 
 // ## Each setting reaches the plan
 
-// Reads back a plan that has no unrefined spans, and a row for every 30 minutes by default.
-fn complete_plan() -> Printed {
-  run = run_command("setup.json 2027-01-07")
-  expect run.exit_code == 0
-  Printed.read(run.stdout)
-}
-
 test "a target's window ends when the moon gets too near" {
   // It sets at about 05:00, and is 85.9 degrees from the moon at dusk and 84.4 by then.
   (limit, ends) = each((0, [178]), (85, [107]), (86, List<Int>()))
   with_setup(setup_for(["Slow"]).set("limits.min_moon_separation", limit), () => {
-    expect complete_plan().windows.map(window => window.end) == ends
+    expect Printed.read(complete_plan()).windows.map(window => window.end) == ends
   })
 }
 
 test "the night is as long as max_sun_altitude makes it" {
   with_setup(setup_for(["Fast"]).set("limits.max_sun_altitude", -6), () => {
-    printed = complete_plan()
+    printed = Printed.read(complete_plan())
     expect printed.start == moment("2027-01-08T01:05:00Z") and printed.minute_count == 776
   })
 }
@@ -312,13 +318,13 @@ test "the night is as long as max_sun_altitude makes it" {
 test "the tolerance decides how much is fetched again" {
   (target, tolerance, requests) = each(("Fast", 10, 12), ("Fast", 600, 1), ("Slow", 10, 1))
   with_setup(setup_for([target]).set("tolerance_arcsec", tolerance), () => {
-    expect complete_plan().requests == requests
+    expect Printed.read(complete_plan()).requests == requests
   })
 }
 
 test "the first request is for the setup's site and step, over the whole night" {
   with_setup(setup_for(["Slow"]).set("site.elevation", 2096).set("step_minutes", 20), () => {
-    printed = complete_plan()
+    printed = Printed.read(complete_plan())
     expect printed.rows.map(row => row.minute) == [0, 30, 60, 90, 120, 150, 177]
     [query] = Peers.queries else panic("there's one request")
     expect ["latitude", "longitude", "elevation", "start", "step", "count"].map(name => query[name])
@@ -405,7 +411,7 @@ fn flyby_through(site: Site, epoch: Moment, minute: Int, direction: Vec3<F64>) -
 // Returns how many degrees a target is inside the nearest of the limits, which is negative if it's
 // outside one. It's worked out from the setup, and shares only the astronomy with the planner.
 fn leeway(setup: Setup, target: Str, at: Moment) -> F64 {
-  position = Peers.flybys[target].position_at((at - Peers.epoch).seconds())
+  position = Peers.position_of(target, at)
   real = setup.site.j2000_to_horizon(at).rotate(position.direction())
   var least = min(
     altitude(real) - (1.0 / setup.limits.max_airmass).asin().to_degrees(),
@@ -439,19 +445,17 @@ fn expect_true_row(printed: Printed, setup: Setup, shown: Row) {
   expect leeway(setup, target, at) >= 0.0 and leeway(setup, target, at + 1m) >= 0.0
 
   // Rounding to the printed digits adds up to 0.9 arcseconds.
-  real = Peers.flybys[target].position_at((at - Peers.epoch).seconds())
+  real = Peers.position_of(target, at)
   expect separation(position, real) * 3600.0 <= setup.tolerance_arcsec + 0.9
 }
 
 // The plan has to have a row for every minute of a window.
 fn expect_true_windows(printed: Printed, setup: Setup, target: Str) {
-  flyby = Peers.flybys[target]
   rows = Map.of(printed.rows.filter(row => row.target == target), row => (row.minute, row))
   expect printed.unscheduled.has(target) == rows.is_empty()
 
   for minute in 0..printed.minute_count {
     at = printed.start + 1m * minute
-    second = (at - Peers.epoch).seconds()
     is_unrefined = printed.gaps.any(gap => gap.has(target, minute))
     expect printed.windows.count(window => window.has(target, minute)) == Int(rows.has(minute))
 
@@ -459,7 +463,7 @@ fn expect_true_windows(printed: Printed, setup: Setup, target: Str) {
       expect_true_row(printed, setup, shown)
     } else if not is_unrefined {
       // A minute is only left out without a word if it's near a limit.
-      motion = separation(flyby.position_at(second), flyby.position_at(second + 60))
+      motion = separation(Peers.position_of(target, at), Peers.position_of(target, at + 1m))
       expect leeway(setup, target, at + 30s) < 0.3 + 2.0 * motion
     }
   }
@@ -474,10 +478,10 @@ fn set_drawn_sky(draw: SetupDraw, flyby: FlybyDraw, days: DaysSince1900) -> time
   epoch = evening.start_of_day() + 18h - 1s * (draw.longitude * 86 - 43_200)
   moon = sun_moon.moon(site, epoch + 6h)
   Peers.epoch = epoch
-  Peers.flybys = Map.of_pairs([
-    ("Drawn", flyby.flyby()),
-    ("Overhead", flyby_through(site, epoch, 360, vec3(0.0, 0.0, 1.0))),
-    ("Moonlit", flyby_through(site, epoch, 360, moon)),
+  Peers.catalog = Map.of_pairs([
+    ("Drawn", :flyby(flyby.flyby())),
+    ("Overhead", :flyby(flyby_through(site, epoch, 360, vec3(0.0, 0.0, 1.0)))),
+    ("Moonlit", :flyby(flyby_through(site, epoch, 360, moon))),
   ])
 
   evening
@@ -504,12 +508,6 @@ test "a printed plan is true of the real sky, whatever the setup" (
 // ## An order of work
 
 fn plan_in_order() -> CommandResult { run_command("setup.json 2027-01-07 --order") }
-
-fn set_stars(stars: [(Str, F64, F64)]) {
-  Peers.flybys = Map.of(stars, ((name, ra, dec)) => {
-    (Text(name), Flyby { ra, dec, minute: 0.0, minutes_to_45: 1e12 })
-  })
-}
 
 fn headings(run: CommandResult) -> List<Text> {
   run.stdout.lines().filter(line => line.ends_with(" min)")).map(line => Text(line))
@@ -545,10 +543,15 @@ test "the tolerance, the step and the server's limit are checked before the miss
   })
 }
 
-const four_stars = [("A", 0.0, 30.0), ("B", 325.0, 30.0), ("C", 325.0, 30.0), ("D", 100.0, -70.0)]
+const four_stars: Catalog = Map.of_pairs([
+  ("A", :flyby(star(0.0, 30.0))),
+  ("B", :flyby(star(325.0, 30.0))),
+  ("C", :flyby(star(325.0, 30.0))),
+  ("D", :flyby(star(100.0, -70.0))),
+])
 
 test "a block slides to let a later target in, and the rest are left out with their reasons" {
-  set_stars(four_stars)
+  Peers.catalog = four_stars
   with_setup(setup_for(["A", "B", "C", "D"], 8).set("block_minutes", 30), () => {
     run = plan_in_order()
     expect run.exit_code == 0 and Peers.arrivals_ms.size == 4
@@ -576,7 +579,7 @@ test "a block slides to let a later target in, and the rest are left out with th
 }
 
 test "with no time to slew, blocks touch, and of two that tie the first-listed goes first" {
-  set_stars(four_stars)
+  Peers.catalog = four_stars
   setup = setup_for(["A", "B", "C", "D"], 8).with_minutes("B", 15).with_minutes("C", 15)
   with_setup(setup.set("block_minutes", 30).set("slew_minutes", 0), () => {
     expect headings(plan_in_order())
@@ -585,7 +588,7 @@ test "with no time to slew, blocks touch, and of two that tie the first-listed g
 }
 
 test "a block is around its transit, and gives way to a neighbor's" {
-  set_stars([("E", 110.0, 0.0), ("F", 112.0, 0.0)])
+  Peers.catalog = Map.of_pairs([("E", :flyby(star(110.0, 0.0))), ("F", :flyby(star(112.0, 0.0)))])
   with_setup(setup_for(["E"], 8).with_minutes("E", 45), () => {
     expect headings(plan_in_order()) == ["07:15-08:00  E  (45 min)"]
     setup_for(["E", "F"], 8).with_minutes("E", 45).write()
@@ -595,7 +598,7 @@ test "a block is around its transit, and gives way to a neighbor's" {
 
 test "a long wait ends the fetching for an order too, and says when to try again" {
   with_limit(2, 86_400, ["Fast", "Slow"], () => {
-    Peers.flybys = usual_flybys
+    Peers.catalog = usual_catalog
     run = plan_in_order()
     expect run.exit_code == 1 and headings(run) == ["02:05-02:25  Slow  (20 min)"]
     expect Printed.read(run.stdout).left_out == [("Fast", "positions are missing")]
@@ -647,20 +650,12 @@ test "a printed order is true of the real sky, whatever the setup" (
 
 // ## The rates to set on a mount
 
-// The curves count their minutes from when it gets dark.
-fn plan_of_curves(options: Str) -> Text {
-  Peers.epoch = moment("2027-01-08T02:05:00Z")
-  Peers.curves = Map.of_pairs([
-    ("G", Curve { ra: [325.0, 0.01, 0.0], dec: [30.0, -0.005, 0.0] }),
-    ("H", Curve { ra: [325.0, 0.0, -0.0001], dec: [30.0, 0.0, 0.00005] }),
-    ("S", Curve { ra: [325.0, 0.0, 0.0], dec: [30.0, 0.0, 0.0] }),
-    ("W", Curve { ra: [325.0, -0.000001, 0.0], dec: [30.0, -0.000001, 0.0] }),
-  ])
-
-  run = run_command("setup.json 2027-01-07 {options}")
-  expect run.exit_code == 0
-  run.stdout
-}
+const setting_soon: Catalog = Map.of_pairs([
+  ("G", :curve(Curve { ra: [325.0, 0.01, 0.0], dec: [30.0, -0.005, 0.0] })),
+  ("H", :curve(Curve { ra: [325.0, 0.0, -0.0001], dec: [30.0, 0.0, 0.00005] })),
+  ("S", :flyby(star(325.0, 30.0))),
+  ("W", :curve(Curve { ra: [325.0, -0.000001, 0.0], dec: [30.0, -0.000001, 0.0] })),
+])
 
 // Returns each row's time and its two rates.
 fn rates_in(plan: Str) -> List<Text> {
@@ -692,8 +687,9 @@ test "--help lists --rates" {
 }
 
 test "the rates come after Arcsec/min, aligned to the right" {
+  Peers.catalog = setting_soon
   with_setup(setup_for(["G"], 8), () => {
-    expect plan_of_curves("--order --rates").contains("""
+    expect complete_plan("--order --rates").contains("""
       02:05-02:25  G  (20 min)
         UTC    RA          Dec        Arcsec/min  RA s/min  Dec arcsec/min  Airmass  Moon
         02:05  21:40:00.0  +30:00:00        36.0    +2.400          -18.00     1.64  63.9
@@ -705,8 +701,9 @@ test "the rates come after Arcsec/min, aligned to the right" {
 }
 
 test "a block of one minute has one row, with that minute's rates" {
+  Peers.catalog = setting_soon
   with_setup(setup_for(["G"], 8).with_minutes("G", 1), () => {
-    expect plan_of_curves("--order --rates").contains("""
+    expect complete_plan("--order --rates").contains("""
       02:05-02:06  G  (1 min)
         UTC    RA          Dec        Arcsec/min  RA s/min  Dec arcsec/min  Airmass  Moon
         02:05  21:40:00.0  +30:00:00        36.0    +2.400          -18.00     1.64  63.9
@@ -717,19 +714,21 @@ test "a block of one minute has one row, with that minute's rates" {
 }
 
 test "on a curved path, the rates depend on --every" {
+  Peers.catalog = setting_soon
   with_setup(setup_for(["H"], 8).set("step_minutes", 4), () => {
     (minutes, expected): (Int, List<Text>) = each(
       (10, ["02:05 -0.240 +1.80", "02:15 -0.696 +5.22", "02:24 -0.936 +7.02"]),
       (30, ["02:05 -0.456 +3.42", "02:24 -0.936 +7.02"]),
     )
-    text = plan_of_curves("--order --rates --every {minutes}")
+    text = complete_plan("--order --rates --every {minutes}")
     expect text.contains("02:05-02:25  H") and rates_in(text) == expected
   })
 }
 
 test "windows have rates too, and one that rounds to zero has a plus" {
+  Peers.catalog = setting_soon
   with_setup(setup_for(["S", "W"], 8), () => {
-    text = plan_of_curves("--rates")
+    text = complete_plan("--rates")
     zeros = ["02:05", "02:35", "02:42"].map(time => "{time} +0.000 +0.00")
     expect text.contains("02:05-02:43  S") and text.contains("02:05-02:43  W")
     expect rates_in(text) == zeros + zeros
@@ -798,21 +797,15 @@ test "each row's rates lead to the next row, and nothing else changes, whatever 
 
 const moved = "the server changed its positions"
 
-// The curves count their minutes from when it gets dark.
-fn with_curves(curves: [(Str, Curve)], story: fn()) {
-  Peers.epoch = moment("2027-01-08T02:05:00Z")
-  Peers.curves = Map.of(curves, ((name, curve)) => (Text(name), curve))
-  with_setup(setup_for(curves.map(((name, _)) => name)), story)
-}
-
 // A's first hour passes the midpoint check, and each later one has to be fetched again.
-const bent_and_still = [
-  ("A", Curve { ra: [60.0, 0.01, 0.00001], dec: [30.0, 0.0, 0.0], bends_at: 60.0 }),
-  ("B", still(60.0, 30.0)),
-]
+const bent_and_still: Catalog = Map.of_pairs([
+  ("A", :curve(Curve { ra: [60.0, 0.01, 0.00001], dec: [30.0, 0.0, 0.0], bends_at: 60.0 })),
+  ("B", :flyby(star(60.0, 30.0))),
+])
 
 test "a target that the server moves is given up, and the others go on" {
-  with_curves(bent_and_still, () => {
+  Peers.catalog = bent_and_still
+  with_setup(setup_for(["A", "B"]), () => {
     Peers.shifts["A"] = [0, 300]
     run = run_command("setup.json 2027-01-07 {each("", "--rates --every 1")}")
     expect headings(run) == ["02:05-09:02  B  (417 min)"]
@@ -822,7 +815,8 @@ test "a target that the server moves is given up, and the others go on" {
 }
 
 test "a target that the server moves gives up its place in the order" {
-  with_curves(bent_and_still, () => {
+  Peers.catalog = bent_and_still
+  with_setup(setup_for(["A", "B"]), () => {
     Peers.shifts["A"] = [0, 300]
     run = plan_in_order()
     expect headings(run) == ["04:08-04:28  B  (20 min)"]
@@ -832,7 +826,8 @@ test "a target that the server moves gives up its place in the order" {
 }
 
 test "a target that the server moves by no more than the tolerance keeps its window" {
-  with_curves(bent_and_still, () => {
+  Peers.catalog = bent_and_still
+  with_setup(setup_for(["A", "B"]), () => {
     Peers.shifts["A"] = [0, each(5, 10, -10)]
     run = plan()
     expect headings(run) == ["02:05-09:25  A  (440 min)", "02:05-09:02  B  (417 min)"]
@@ -868,7 +863,8 @@ test "a target is given up just when any two of its replies put it in two places
   is_ordered: Bool,
 ) {
   // Close needs some of its finer spans fetched again too.
-  Peers.flybys["Close"] = Flyby { ra: 100.0, dec: 20.0, minute: 400.0, minutes_to_45: 100.0 }
+  close = Flyby { ra: 100.0, dec: 20.0, minute: 400.0, minutes_to_45: 100.0 }
+  Peers.catalog["Close"] = :flyby(close)
   targets = ["Fast", "Close"]
   for i, target in targets {
     Peers.shifts[target] = [0] + drawn[i].map(shift => shift.arcseconds)
@@ -895,8 +891,12 @@ test "a target is given up just when any two of its replies put it in two places
 // ## Reasons that rest on unchecked positions
 
 test "no window is marked as a guess if the target's night wasn't all checked" {
-  swinging = Curve { ..still(225.0, -5.0), swing: (460.0, 60.0) }
-  with_curves([("A", swinging), ("D", still(100.0, -70.0))], () => {
+  Peers.catalog = Map.of_pairs([
+    ("A", :curve(Curve { ra: [225.0, 0.0, 0.0], dec: [-5.0, 0.0, 0.0], swing: (460.0, 60.0) })),
+    ("D", :flyby(star(100.0, -70.0))),
+  ])
+
+  with_setup(setup_for(["A", "D"]), () => {
     run = plan_in_order()
     expect run.exit_code == 0 and Peers.arrivals_ms.size == 2
     expect run.stdout.contains("""
@@ -910,9 +910,13 @@ test "no window is marked as a guess if the target's night wasn't all checked" {
 }
 
 test "no room is marked as a guess if the target's night wasn't all checked" {
-  swinging = Curve { ..still(20.0, -20.0), swing: (140.0, -20.0) }
-  with_curves([("S", still(105.0, 32.0)), ("E", still(110.0, 0.0)), ("F", swinging)], () => {
-    setup_for(["S", "E", "F"]).with_minutes("S", 540).write()
+  Peers.catalog = Map.of_pairs([
+    ("S", :flyby(star(105.0, 32.0))),
+    ("E", :flyby(star(110.0, 0.0))),
+    ("F", :curve(Curve { ra: [20.0, 0.0, 0.0], dec: [-20.0, 0.0, 0.0], swing: (140.0, -20.0) })),
+  ])
+
+  with_setup(setup_for(["S", "E", "F"]).with_minutes("S", 540), () => {
     run = plan_in_order()
     expect run.exit_code == 0 and Peers.arrivals_ms.size == 3
     expect Printed.read(run.stdout).left_out
@@ -1117,7 +1121,7 @@ fn with_limit(
 ) {
   Peers.max_requests = max_requests
   Peers.window = 1s * window_seconds
-  Peers.flybys = Map.of(targets, name => (Text(name), usual_flybys["Slow"]))
+  Peers.catalog = Map.of(targets, name => (Text(name), usual_catalog["Slow"]))
   with_setup(setup_for(targets, budget).with_server_limit(max_requests, window_seconds), () => {
     move_clock(moment("2027-01-07T20:00:10Z") - Clock.now())
     story()
@@ -1235,17 +1239,14 @@ test "a history from the far future only uses up a daily limit for a day" {
 
 const unanswered = "the server failed to answer"
 
-const four_alike = [
-  ("A", still(60.0, 30.0)),
-  ("B", still(60.0, 30.0)),
-  ("C", still(60.0, 30.0)),
-  ("D", still(60.0, 30.0)),
-]
+const four_alike: Catalog =
+  Map.of(["A", "B", "C", "D"], name => (Text(name), Motion.flyby(star(60.0, 30.0))))
 
 fn targets_asked_for() -> Text { Peers.queries.map(query => query["target"]).join("") }
 
 test "a server that fails two requests in a row is asked for nothing more" {
-  with_curves(four_alike, () => {
+  Peers.catalog = four_alike
+  with_setup(setup_for(["A", "B", "C", "D"]), () => {
     Peers.script = List.filled(12, Answer { status: 502 })
     run = run_command("setup.json 2027-01-07 {each("", "--order")}")
     expect targets_asked_for() == "AAABBB"
@@ -1254,7 +1255,8 @@ test "a server that fails two requests in a row is asked for nothing more" {
 }
 
 test "a server that breaks during refinement leaves the plan so far" {
-  with_curves(bent_and_still, () => {
+  Peers.catalog = bent_and_still
+  with_setup(setup_for(["A", "B"]), () => {
     Peers.script = List.filled_by(50, i => Answer { status: if i < 2 { 200 } else { 502 } })
     run = plan()
     expect headings(run) == ["02:05-03:05  A  (60 min)", "02:05-09:02  B  (417 min)"]
@@ -1264,7 +1266,8 @@ test "a server that breaks during refinement leaves the plan so far" {
 }
 
 test "a server that fails every other request is asked for them all" {
-  with_curves(four_alike, () => {
+  Peers.catalog = four_alike
+  with_setup(setup_for(["A", "B", "C", "D"]), () => {
     Peers.script = List.filled_by(8, i => Answer { status: if i % 4 == 3 { 200 } else { 502 } })
     run = plan()
     expect targets_asked_for() == "AAABCCCD"

@@ -1,7 +1,6 @@
 import vectors { vec3 }
 import extra/space { Quat }
-import ./helpers { equator_span, moment, position }
-import ./limits { Limits }
+import ./helpers { equator_span, moment, position, usual_limits }
 import ./night { Sky }
 import ./printed { Printed }
 
@@ -31,7 +30,7 @@ fn target(name: Str, start: Size, degrees: [F64; 5]) -> Target {
   var track = Track.new(8, 0.001)
   track.give_up(Interval { start: 0, end: 8 }, :out_of_budget)
   expect track.accept(equator_span(start, 8, degrees))
-  Target(name, track, still_night(), Limits { max_airmass: 2.0, min_moon_separation: 30.0 })
+  Target(name, track, still_night(), usual_limits)
 }
 
 test "a plan has the windows in order, and then what was left out" {
@@ -77,7 +76,7 @@ fn target_with(name: Str, minutes: [Minute; 8]) -> Target {
     }
   }
 
-  Target(name, track, still_night(), Limits { max_airmass: 2.0, min_moon_separation: 30.0 })
+  Target(name, track, still_night(), usual_limits)
 }
 
 test "every window and every unrefined span is printed, once" (a: [Minute; 8], b: [Minute; 8]) {
