@@ -2,162 +2,29 @@
 import json
 import tasks
 import time
-import vectors { Vec3, vec3 }
 import server/scenarios {
-  CommandResult, FakeResponse, HostProcess, PeerRequest, Peers, main_host, move_clock, peer_address,
-  read_file, run_command, set_disk_fault, set_peer, start_command, wait, write_file,
+  CommandResult, HostProcess, Peers, main_host, move_clock, peer_address, read_file, run_command,
+  set_disk_fault, set_peer, start_command, wait, write_file,
 }
-import ./equatorial { Position, degrees_between, mas_per_degree, separation }
-import ./frames { Site, altitude, azimuth }
-import ./helpers { Flyby, FlybyDraw, Thousandths, busiest_window, date, moment, position, star }
-import ./limits { Limits, Obstacle, has_width }
+import ./helpers { Flyby, FlybyDraw, moment, star }
 import ./order { SlewMinutes }
 import ./printed { Printed, Row }
-import ./setup { Server, TimedEntry }
-import ./sun_moon
+import ./setup { TimedEntry }
+import ./whole_runs/fake_server {
+  Answer, Catalog, Curve, FakeServer, Motion, bent_and_still, times_in, usual_catalog,
+}
+import ./whole_runs/planner {
+  complete_plan, expect_stopped, headings, history_file, plan, plan_in, plan_in_order, refusing,
+  used_up, with_limit, with_planner, with_setup,
+}
+import ./whole_runs/real_sky {
+  DaysSince1900, SetupDraw, Step, expect_true_darkness, expect_true_row, expect_true_windows,
+  set_drawn_sky,
+}
 import ./whole_runs/setup_file { SetupFile, setup_for }
 
 with scenarios
-
-// ## The fake server
-
-// Each coordinate is a + bm + cn² degrees, where m is the minutes since it got dark on the usual
-// night, and n is how far that's past `bends_at`. A swing of (p, q) adds atan((m - p) / q) to the
-// right ascension.
-data Curve { ra: [F64; 3], dec: [F64; 3], bends_at: F64 = 0.0, swing: (F64, F64)? = none }
-
-fn Curve.position_at(self, at: Moment) -> Position {
-  m = F64((at - moment("2027-01-08T02:05:00Z")).seconds()) / 60.0
-  n = max(m - @bends_at, 0.0)
-  swung = if @swing is some((p, q)) { ((m - p) / q).atan().to_degrees() } else { 0.0 }
-  ra = @ra[0] + @ra[1] * m + @ra[2] * n * n + swung
-  position(if ra < 0.0 { ra + 360.0 } else { ra }, @dec[0] + @dec[1] * m + @dec[2] * n * n)
-}
-
-type Motion = flyby(Flyby) | curve(Curve)
-
-// The targets that the server knows.
-type Catalog = Map<Text, Motion>
-
-const usual_catalog: Catalog = Map.of_pairs([
-  ("Slow", :flyby(Flyby { ra: 0.0, dec: 30.0, minute: 180.0, minutes_to_45: 50_000.0 })),
-  ("Fast", :flyby(Flyby { ra: 120.0, dec: 10.0, minute: 400.0, minutes_to_45: 900.0 })),
-  ("Southern", :flyby(Flyby { ra: 100.0, dec: -70.0, minute: 0.0, minutes_to_45: 1e6 })),
-])
-
-// With `clock_ahead`, Retry-After is a date, by a clock that's so far ahead of the planner's.
-data Answer { status: Int, retry_after: Int? = none, clock_ahead: Duration? = none }
-
-fn Answer.headers(self, now: Moment) -> List<(Text, Text)> {
-  seconds = @retry_after else return []
-  ahead = @clock_ahead else return [("retry-after", "{seconds}")]
-  [
-    ("date", time.format_http(now + ahead)),
-    ("retry-after", time.format_http(now + ahead + 1s * seconds)),
-  ]
-}
-
-fn Answer.asked_wait(self, window: Duration) -> Duration? {
-  if @retry_after is some(seconds) { 1s * seconds } else if @status == 429 { window } else { none }
-}
-
-// The flybys count their minutes from `epoch`.
-shared type FakeServer {
-  catalog: Catalog = usual_catalog,
-  epoch: Moment = moment("2027-01-08T00:00:00Z"),
-  max_requests: Int = 3,
-  window: Duration = 1m,
-  script: List<Answer> = [],             // for the first requests, in order
-  shifts: Map<Text, List<Int>> = Map(),  // the arcseconds north that each reply puts a target
-  asked_until: Moment = Moment.epoch(),
-  arrivals_ms: List<Int> = [],
-  queries: List<Map<Text, Text>> = [],
-}
-
-FakeServer is Peers {
-  fn respond(edit self, request: PeerRequest) -> FakeResponse {
-    @arrivals_ms.push(request.at.ms())
-    @queries.push(request.query)
-    expect busiest_window(@arrivals_ms, @window) <= @max_requests
-
-    answer = @script.get(@arrivals_ms.size - 1) else Answer { status: 200 }
-    if request.peer == "ephemeris" {
-      expect request.at >= @asked_until
-      if answer.asked_wait(@window) is some(asked) { @asked_until = request.at + min(asked, 24h) }
-    }
-
-    headers = answer.headers(request.at)
-    if answer.status != 200 { return FakeResponse { status: answer.status, headers } }
-
-    target = request.query["target"]
-    if not @catalog.has(target) { return FakeResponse { status: 404 } }
-    shift = @shift(target)
-    rows = times_in(request.query).map(at => @row(target, at, shift))
-    FakeResponse { headers, body: json.object().raw_list("positions", rows).finish() }
-  }
-}
-
-fn times_in(query: Map<Text, Text>) -> List<Moment> {
-  (some(step), some(count)) =
-    (query["step"].to_int(), query["count"].to_int()) else panic("they're numbers")
-  start = moment(query["start"])
-  List.filled_by(count, i => start + 1s * step * i)
-}
-
-// Returns the first time at which one more request would keep to the wait and the limit.
-fn FakeServer.allowed_from(self) -> Moment {
-  oldest = @arrivals_ms.get(@arrivals_ms.size - @max_requests) else return @asked_until
-  max(@asked_until, Moment.from_ms(oldest) + @window)
-}
-
-// Returns the shift for the target's latest request. Its last shift stays for all later ones.
-fn FakeServer.shift(self, target: Str) -> Int {
-  shifts = @shifts.get(target) else return 0
-  shifts[min(@queries.count(query => query["target"] == target), shifts.size) - 1]
-}
-
-// Returns where a target really is, whatever the replies say.
-fn FakeServer.position_of(self, target: Str, at: Moment) -> Position {
-  match @catalog[target] {
-    :flyby(flyby) => flyby.position_at((at - @epoch).seconds())
-    :curve(curve) => curve.position_at(at)
-  }
-}
-
-fn FakeServer.row(self, target: Str, at: Moment, shift: Int) -> Text {
-  position = @position_of(target, at)
-  json.object()
-    .put("time", time.format(at))
-    .put("ra", F64(position.ra) / F64(mas_per_degree))
-    .put("dec", F64(position.dec + 1000 * shift) / F64(mas_per_degree))
-    .finish()
-}
-
 with Peers = FakeServer {}
-
-// ## Running the planner
-
-// Runs the story on a machine that has the planner, and no setup yet.
-fn with_planner(variables: [Str] = ["XDG_STATE_HOME=/state"], story: fn()) {
-  url = "EPHEMERIS_URL={peer_address("ephemeris")}"
-  scenarios.run(main, autostart: false, settings: variables + [url[..]], story)
-}
-
-fn with_setup(setup: SetupFile, story: fn()) {
-  with_planner(() => {
-    setup.write()
-    story()
-  })
-}
-
-// Returns a plan that has to exit with 0.
-fn complete_plan(options: Str = "") -> Text {
-  run = run_command("setup.json 2027-01-07 {options}")
-  expect run.exit_code == 0
-  run.stdout
-}
-
-fn plan() -> CommandResult { run_command("setup.json 2027-01-07 --every 120") }
 
 // ## Tests
 
@@ -353,140 +220,6 @@ test "requests are paced by the setup's limit" {
 
 // ## Whole plans for generated setups, compared with where the targets really are
 
-type DaysSince1900 = Int where 0 <= it <= 73_048
-type Step = Int where 1 <= it <= 240
-
-data SetupDraw {
-  latitude: Thousandths,
-  longitude: Thousandths,
-  airmass: Thousandths,
-  moon: Thousandths,
-  sun: Thousandths,
-  wall_from: Thousandths,
-  wall_to: Thousandths,
-  tolerance: Thousandths,
-  step: Step,
-  budget: u8,
-}
-
-// The sites are short of the polar circles, so that it always gets dark and light again.
-fn SetupDraw.setup(self) -> Setup {
-  // A setup can't have a wall with no width, so that becomes a thin pole.
-  (from, to) = (F64(@wall_from) * 0.36, F64(@wall_to) * 0.36)
-  wall = Obstacle {
-    from_azimuth: from,
-    to_azimuth: if has_width(from, to) { to } else { to % 360.0 + 1e-6 },
-    altitude: 50.0,
-  }
-
-  Setup {
-    site: Site {
-      latitude: 45.0 - F64(@latitude) * 0.09,
-      longitude: F64(@longitude) * 0.36 - 180.0,
-    },
-    limits: Limits {
-      max_airmass: 4.0 - F64(@airmass) * 0.003,
-      min_moon_separation: 40.0 - F64(@moon) * 0.04,
-      max_sun_altitude: F64(@sun) * -0.02,
-      horizon: [wall],
-    },
-    targets: [:plain("Drawn"), :plain("Overhead"), :plain("Moonlit")],
-    server: Server { max_requests: 3, window_seconds: 60, budget: 3 + Int(@budget) / 8 },
-    step_minutes: @step,
-    tolerance_arcsec: 1.0 + F64(@tolerance) * 0.1,
-  }
-}
-
-// Returns a flyby that's at `direction` in the site's sky, `minute` minutes after `epoch`.
-fn flyby_through(site: Site, epoch: Moment, minute: Int, direction: Vec3<F64>) -> Flyby {
-  v = site.j2000_to_horizon(epoch + 1m * minute).inverse().rotate(direction)
-  Flyby {
-    ra: v.y.atan2(v.x).to_degrees(),
-    dec: altitude(v),
-    minute: F64(minute),
-    minutes_to_45: 400.0,
-  }
-}
-
-// Returns how many degrees a target is inside the nearest of the limits, which is negative if it's
-// outside one. It's worked out from the setup, and shares only the astronomy with the planner.
-fn leeway(setup: Setup, target: Str, at: Moment) -> F64 {
-  position = Peers.position_of(target, at)
-  real = setup.site.j2000_to_horizon(at).rotate(position.direction())
-  var least = min(
-    altitude(real) - (1.0 / setup.limits.max_airmass).asin().to_degrees(),
-    degrees_between(real, sun_moon.moon(setup.site, at)) - setup.limits.min_moon_separation,
-  )
-  for wall in setup.limits.horizon {
-    width = clockwise(wall.from_azimuth, wall.to_azimuth)
-    along = clockwise(wall.from_azimuth, azimuth(real))
-    aside = min(along - width, 360.0 - along) * altitude(real).to_radians().cos()
-    least = min(least, max(altitude(real) - wall.altitude, aside))
-  }
-
-  least
-}
-
-fn clockwise(from: F64, to: F64) -> F64 {
-  if to < from { to - from + 360.0 } else { to - from }
-}
-
-fn expect_true_darkness(printed: Printed, setup: Setup) {
-  for minute in -1..=printed.minute_count + 1 {
-    sun = altitude(sun_moon.sun(setup.site, printed.start + 1m * minute))
-    expect (sun <= setup.limits.max_sun_altitude) == (0 <= minute <= printed.minute_count)
-  }
-}
-
-fn expect_true_row(printed: Printed, setup: Setup, shown: Row) {
-  Row { target, minute, position, .. } = shown
-  at = printed.start + 1m * minute
-  expect not printed.gaps.any(gap => gap.has(target, minute))
-  expect leeway(setup, target, at) >= 0.0 and leeway(setup, target, at + 1m) >= 0.0
-
-  // Rounding to the printed digits adds up to 0.9 arcseconds.
-  real = Peers.position_of(target, at)
-  expect separation(position, real) * 3600.0 <= setup.tolerance_arcsec + 0.9
-}
-
-// The plan has to have a row for every minute of a window.
-fn expect_true_windows(printed: Printed, setup: Setup, target: Str) {
-  rows = Map.of(printed.rows.filter(row => row.target == target), row => (row.minute, row))
-  expect printed.unscheduled.has(target) == rows.is_empty()
-
-  for minute in 0..printed.minute_count {
-    at = printed.start + 1m * minute
-    is_unrefined = printed.gaps.any(gap => gap.has(target, minute))
-    expect printed.windows.count(window => window.has(target, minute)) == Int(rows.has(minute))
-
-    if rows.get(minute) is some(shown) {
-      expect_true_row(printed, setup, shown)
-    } else if not is_unrefined {
-      // A minute is only left out without a word if it's near a limit.
-      motion = separation(Peers.position_of(target, at), Peers.position_of(target, at + 1m))
-      expect leeway(setup, target, at + 30s) < 0.3 + 2.0 * motion
-    }
-  }
-}
-
-// Gives the server the drawn setup's three targets, and returns the evening to plan.
-fn set_drawn_sky(draw: SetupDraw, flyby: FlybyDraw, days: DaysSince1900) -> time.Date {
-  site = draw.setup().site
-  evening = date("1900-01-01").plus_days(days) else panic("that's a date")
-
-  // This is about 18:00 at the site. Two of the targets are overhead and on the moon at midnight.
-  epoch = evening.start_of_day() + 18h - 1s * (draw.longitude * 86 - 43_200)
-  moon = sun_moon.moon(site, epoch + 6h)
-  Peers.epoch = epoch
-  Peers.catalog = Map.of_pairs([
-    ("Drawn", :flyby(flyby.flyby())),
-    ("Overhead", :flyby(flyby_through(site, epoch, 360, vec3(0.0, 0.0, 1.0)))),
-    ("Moonlit", :flyby(flyby_through(site, epoch, 360, moon))),
-  ])
-
-  evening
-}
-
 test "a printed plan is true of the real sky, whatever the setup" (
   draw: SetupDraw,
   flyby: FlybyDraw,
@@ -506,12 +239,6 @@ test "a printed plan is true of the real sky, whatever the setup" (
 }
 
 // ## An order of work
-
-fn plan_in_order() -> CommandResult { run_command("setup.json 2027-01-07 --order") }
-
-fn headings(run: CommandResult) -> List<Text> {
-  run.stdout.lines().filter(line => line.ends_with(" min)")).map(line => Text(line))
-}
 
 test "with --order, the setup's mistakes are reported before the missing server" {
   extremes = setup_for(["A", "B", "C"]).with_minutes("A", 1440).with_minutes("C", 1)
@@ -797,12 +524,6 @@ test "each row's rates lead to the next row, and nothing else changes, whatever 
 
 const moved = "the server changed its positions"
 
-// A's first hour passes the midpoint check, and each later one has to be fetched again.
-const bent_and_still: Catalog = Map.of_pairs([
-  ("A", :curve(Curve { ra: [60.0, 0.01, 0.00001], dec: [30.0, 0.0, 0.0], bends_at: 60.0 })),
-  ("B", :flyby(star(60.0, 30.0))),
-])
-
 test "a target that the server moves is given up, and the others go on" {
   Peers.catalog = bent_and_still
   with_setup(setup_for(["A", "B"]), () => {
@@ -953,11 +674,6 @@ test "a reason stands alone just when the whole night was checked, and then it's
 
 // ## More than one run. The fake server checks its limit at every request.
 
-fn history_file() -> Text {
-  server = peer_address("ephemeris").trim_prefix("http://").replace(":", "_")
-  "/state/asteroid-planner/{server}.json"
-}
-
 test "a second run waits for the first one's window, and no longer" {
   with_setup(setup_for(["Slow", "Southern"]), () => {
     expect plan().exit_code == 0 and plan().exit_code == 0
@@ -1106,42 +822,6 @@ test "nothing is sent if the history can't be saved" {
 }
 
 // ## Long waits
-
-const refusing = "the server is refusing more requests"
-const used_up = "the server's limit is used up"
-
-// Gives the setup and the server the same limit, and targets that need one request each. The story
-// begins at 20:00:10 UTC on 2027-01-07.
-fn with_limit(
-  max_requests: Int,
-  window_seconds: Int,
-  targets: [Str],
-  budget: Int = 8,
-  story: fn(),
-) {
-  Peers.max_requests = max_requests
-  Peers.window = 1s * window_seconds
-  Peers.catalog = Map.of(targets, name => (Text(name), usual_catalog["Slow"]))
-  with_setup(setup_for(targets, budget).with_server_limit(max_requests, window_seconds), () => {
-    move_clock(moment("2027-01-07T20:00:10Z") - Clock.now())
-    story()
-  })
-}
-
-// Plans the night, and expects that to take this long, to within two seconds.
-fn plan_in(duration: Duration) -> CommandResult {
-  began = Clock.now()
-  run = plan()
-  expect duration - 2s < Clock.now() - began < duration + 2s
-  run
-}
-
-// Expects a plan whose unrefined spans are just these targets' whole nights.
-fn expect_stopped(run: CommandResult, targets: [Str], reason: Str, requests: Int) {
-  gaps = targets.map(name => "  02:05-13:01  {name}  {reason}\n").join("")
-  expect run.exit_code == 1
-  expect run.stdout.contains("left out of the schedule:\n{gaps}\nRequests: {requests} of ")
-}
 
 test "when a daily limit is used up, the plan so far is printed at once" {
   with_limit(2, 86_400, ["A", "B", "C"], () => {
