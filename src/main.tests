@@ -2,7 +2,7 @@
 import server/scenarios { CommandResult, Peers, run_command }
 import ./helpers { FlybyDraw }
 import ./printed { Printed }
-import ./whole_runs/fake_server { FakeServer }
+import ./whole_runs/fake_server { FakeServer, bent_and_still }
 import ./whole_runs/planner { plan, with_setup }
 import ./whole_runs/real_sky {
   DaysSince1900, SetupDraw, expect_true_darkness, expect_true_windows, set_drawn_sky,
@@ -64,6 +64,29 @@ test "when the budget runs out, the unrefined spans are reported and not schedul
         02:05-13:01  Vulcan  the server doesn't know this target
 
       Requests: 4 of 4
+
+      """
+  })
+}
+
+test "with no budget there's no request, and the whole night is unrefined" {
+  Peers.catalog = bent_and_still
+  with_setup(setup_for(["B"], 0), () => {
+    (options, left_out) = each(
+      ("", "No window found for:\n  B"),
+      ("--order", "Left out of the order:\n  B  positions are missing"),
+    )
+    run = run_command("setup.json 2027-01-07 {options}")
+    expect run.exit_code == 1 and Peers.arrivals_ms.is_empty()
+    expect run.stdout == """
+      Dark from 2027-01-08 02:05 to 2027-01-08 13:01 UTC
+
+      {left_out}
+
+      Unrefined spans, left out of the schedule:
+        02:05-13:01  B  the request budget ran out
+
+      Requests: 0 of 0
 
       """
   })

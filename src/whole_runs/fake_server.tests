@@ -62,12 +62,14 @@ pub shared type FakeServer {
   pub shifts: Map<Text, List<Int>> = Map(),  // the arcseconds north that each reply puts a target
   pub asked_until: Moment = Moment.epoch(),
   pub arrivals_ms: List<Int> = [],
+  pub paths: List<Text> = [],
   pub queries: List<Map<Text, Text>> = [],
 }
 
 pub FakeServer is Peers {
   fn respond(edit self, request: PeerRequest) -> FakeResponse {
     @arrivals_ms.push(request.at.ms())
+    @paths.push("/{request.route[1..].join("/")}")
     @queries.push(request.query)
     expect busiest_window(@arrivals_ms, @window) <= @max_requests
 

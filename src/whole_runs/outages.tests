@@ -2,7 +2,7 @@
 import server/scenarios { Peers, run_command, set_peer }
 import ../helpers { star }
 import ./fake_server { Answer, Catalog, FakeServer, Motion, bent_and_still }
-import ./planner { expect_stopped, headings, plan, with_setup }
+import ./planner { expect_stopped, headings, plan, plan_in_order, with_setup }
 import ./setup_file { setup_for }
 
 with scenarios
@@ -50,6 +50,26 @@ test "a server that breaks during refinement leaves the plan so far" {
     expect headings(run) == ["02:05-03:05  A  (60 min)", "02:05-09:02  B  (417 min)"]
     expect run.exit_code == 1
     expect run.stdout.ends_with(":\n  03:05-13:01  A  {unanswered}\n\nRequests: 8 of 50\n")
+  })
+}
+
+test "a server that breaks while the order is refined leaves the blocks on checked minutes" {
+  Peers.catalog = bent_and_still
+  with_setup(setup_for(["A", "B"]), () => {
+    Peers.script = List.filled_by(50, i => Answer { status: if i < 2 { 200 } else { 408 } })
+    run = plan_in_order()
+    expect targets_asked_for() == "ABAAAAAA"
+    expect Peers.queries[2..5].all(query => query["start"] == "2027-01-08T04:05:00Z")
+    expect Peers.queries[5..].all(query => query["start"] == "2027-01-08T03:05:00Z")
+    expect headings(run) == ["02:45-03:05  A  (20 min)", "04:08-04:28  B  (20 min)"]
+    expect run.exit_code == 1 and run.stdout.ends_with("""
+      Unrefined spans, left out of the schedule:
+        03:05-06:05  A  the server failed to answer
+        06:05-13:01  A  the order doesn't need it
+
+      Requests: 8 of 50
+
+      """)
   })
 }
 

@@ -33,6 +33,16 @@ test "a target that the server moves gives up its place in the order" {
   })
 }
 
+test "a target that's only moved by its last reply loses all that was checked before" {
+  Peers.catalog = bent_and_still
+  with_setup(setup_for(["A", "B"]), () => {
+    Peers.shifts["A"] = List.filled(10, 0) + [300]
+    run = plan()
+    expect headings(run) == ["02:05-09:02  B  (417 min)"]
+    expect_stopped(run, ["A"], moved, 12)
+  })
+}
+
 test "a target that the server moves by no more than the tolerance keeps its window" {
   Peers.catalog = bent_and_still
   with_setup(setup_for(["A", "B"]), () => {

@@ -1,9 +1,10 @@
 // Whole runs that show how the setup and the command line are taken.
-import server/scenarios { Peers, run_command, write_file }
+import json
+import server/scenarios { Peers, peer_address, run_command, write_file }
 import ../helpers { moment }
 import ../printed { Printed }
-import ./fake_server { FakeServer }
-import ./planner { complete_plan, plan, with_setup }
+import ./fake_server { FakeServer, bent_and_still }
+import ./planner { complete_plan, headings, plan, with_setup }
 import ./setup_file { setup_for }
 
 with scenarios
@@ -25,6 +26,22 @@ test "a mistake by the user costs no request" {
     run = run_command(command)
     expect run.exit_code == 2 and run.stdout == "" and run.stderr.contains(complaint)
     expect Peers.arrivals_ms.is_empty()
+  })
+}
+
+test "a mistake is reported before the missing server, and that before a night with no darkness" {
+  usual = setup_for(["A"], 8).with_server_limit(9, 1)
+  untimed = setup_for(["A", "B"]).set("targets.1", json.object().put("name", "B").finish_raw())
+  northern = usual.set("site.latitude", 60).set("site.longitude", 10)
+  (setup, evening, complaint) = each(
+    (usual, "1899-12-31", "1900 to 2099"),
+    (usual.set("limits.horizons", List<Int>()), "2027-01-07", "limits.horizons"),
+    (untimed, "2027-01-07", "targets[1].minutes"),
+    (northern, "2027-06-21", "EPHEMERIS_URL isn't set"),
+  )
+  with_setup(setup, () => {
+    run = run_command("EPHEMERIS_URL= setup.json {evening}")
+    expect run.exit_code == 2 and run.stdout == "" and run.stderr.contains(complaint)
   })
 }
 
@@ -146,5 +163,21 @@ test "requests are paced by the setup's limit" {
   with_setup(setup_for(["Fast"]).with_server_limit(1, 3000), () => {
     _ = complete_plan()
     expect (Peers.arrivals_ms[1] - Peers.arrivals_ms[0]) / 1000 == 3001
+  })
+}
+
+test "a request goes below EPHEMERIS_URL's path, and keeps its query" {
+  (ending, path, first_fields): (Str, Str, List<Text>) = each(
+    ("/api/v1", "/api/v1/positions", ["target=B"]),
+    ("/api/v1/", "/api/v1/positions", ["target=B"]),
+    ("/api?key=1", "/api/positions", ["key=1", "target=B"]),
+  )
+  Peers.catalog = bent_and_still
+  with_setup(setup_for(["B"]), () => {
+    run = run_command("EPHEMERIS_URL={peer_address("ephemeris")}{ending} setup.json 2027-01-07")
+    expect run.exit_code == 0 and headings(run) == ["02:05-09:02  B  (417 min)"]
+    expect Peers.paths == [Text(path)]
+    fields = Peers.queries[0].map((name, value) => "{name}={value}")
+    expect fields[..first_fields.size] == first_fields
   })
 }
