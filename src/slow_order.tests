@@ -1,4 +1,5 @@
-// A model of the order, from the ticket's words, that tries every timetable.
+// A model of the order as README.md describes it, which tries every timetable. It has to share no
+// logic with order.stet, which it checks.
 import ./intervals { Interval }
 import ./order { Block }
 

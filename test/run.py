@@ -1,5 +1,6 @@
 #!/usr/bin/env python3
 # Runs the built planner against the demo server, over a real socket and by the real clock.
+import itertools
 import json
 import math
 import os
@@ -15,9 +16,22 @@ sys.dont_write_bytecode = True
 sys.path.insert(0, str(DEMO))
 import server as demo
 
+DEMO_SETUP = DEMO / "setup.json"
+ports = itertools.count(int(os.environ["PORT"]))
 
-def serve(port, **options):
-    server = demo.Server(port, **options)
+
+def demo_setup():
+    return json.loads(DEMO_SETUP.read_text())
+
+
+def write_setup(setup):
+    path = pathlib.Path("setup.json").resolve()
+    path.write_text(json.dumps(setup))
+    return path
+
+
+def serve(**options):
+    server = demo.Server(next(ports), **options)
     threading.Thread(target=server.serve_forever, daemon=True).start()
     return server
 
@@ -84,24 +98,24 @@ def check_every_minute(plan, site):
     return checked
 
 
-def three_demo_runs_at_once(port):
-    server = serve(port)
-    runs = [start(server, DEMO / "setup.json", "2027-01-07", "--every", "1") for _ in range(3)]
+def three_demo_runs_at_once():
+    server = serve()
+    runs = [start(server, DEMO_SETUP, "2027-01-07", "--every", "1") for _ in range(3)]
     plans = [finish(run, 1) for run in runs]
     assert plans[0] == plans[1] == plans[2] and "the request budget ran out" in plans[0]
     assert len(server.arrivals) == 3 * 8 and server.refusals == 0
-    assert check_every_minute(plans[0], json.loads((DEMO / "setup.json").read_text())["site"]) > 300
+    assert check_every_minute(plans[0], demo_setup()["site"]) > 300
 
 
-def the_demo_in_order(port):
-    server = serve(port)
-    setup = json.loads((DEMO / "setup.json").read_text())
+def the_demo_in_order():
+    server = serve()
+    setup = demo_setup()
 
     # Returns the lines other than rows and headings, with single spaces.
     def order(budget, exit_code, block_count):
         setup["server"]["budget"] = budget
-        pathlib.Path("order.json").write_text(json.dumps(setup))
-        plan = finish(start(server, "order.json", "2027-01-07", "--order", "--every", "1"), exit_code)
+        run = start(server, write_setup(setup), "2027-01-07", "--order", "--every", "1")
+        plan = finish(run, exit_code)
         assert check_every_minute(plan, setup["site"]) == 20 * block_count
         lines = [" ".join(line.split()) for line in plan.splitlines()[1:]]
         return [line for line in lines if not re.match(r"$|UTC |\d\d:\d\d |.*:$", line)]
@@ -134,20 +148,19 @@ def the_demo_in_order(port):
     assert len(server.arrivals) == 5 + 4 + 3 and server.refusals == 0
 
 
-def the_demo_with_rates(port):
-    plan = finish(start(serve(port), DEMO / "setup.json", "2027-01-07", "--order", "--rates"), 0)
+def the_demo_with_rates():
+    plan = finish(start(serve(), DEMO_SETUP, "2027-01-07", "--order", "--rates"), 0)
     row = re.search(r"Demo Fast  \(20 min\)\n.*\n(.*)", plan)[1].split()
     assert row[0] == "09:52" and "Requests: 5 of 8" in plan, plan
     assert 11.68 <= float(row[4]) <= 11.70 and -31.1 <= float(row[5]) <= -30.9, plan
 
 
-def runs_from_two_folders_share_the_limit(port):
-    server = serve(port, max_requests=1, window_seconds=86400)
-    setup = json.loads((DEMO / "setup.json").read_text())
+def runs_from_two_folders_share_the_limit():
+    server = serve(max_requests=1, window_seconds=86400)
+    setup = demo_setup()
     setup["targets"] = ["Demo Slow"]
     setup["server"] = {"max_requests": 1, "window_seconds": 86400, "budget": 8}
-    daily = pathlib.Path("daily.json").resolve()
-    daily.write_text(json.dumps(setup))
+    daily = write_setup(setup)
 
     for folder, state, exit_code in ("a", "state", 0), ("b", "state", 1), ("c", "~/.local/state", 1):
         os.mkdir(folder)
@@ -156,61 +169,57 @@ def runs_from_two_folders_share_the_limit(port):
         assert len(server.arrivals) == 1 and not os.listdir(folder), plan
 
 
-# Writes large.json, and returns a server for its 100 targets, which never set.
-def serve_large_setup(port):
-    asteroids = {f"A{i}": (i * 3.6, -60, 0.001) for i in range(100)}
-    server = serve(port, asteroids=asteroids, max_requests=1000)
+# Returns a server and a setup for 100 targets that move at `speed` degrees an hour. The site should
+# be near the south pole, where the night of 2027-06-21 is longest.
+def serve_many_targets(speed, latitude, max_airmass):
+    asteroids = {f"A{i}": (i * 3.6, -60, speed) for i in range(100)}
     setup = {
-        "site": {"latitude": -90, "longitude": 0},
-        "limits": {"max_airmass": 3, "min_moon_separation": 0},
+        "site": {"latitude": latitude, "longitude": 0},
+        "limits": {"max_airmass": max_airmass, "min_moon_separation": 0},
         "targets": list(asteroids),
         "server": {"max_requests": 1000, "window_seconds": 2, "budget": 100},
-        "step_minutes": 1,
     }
-    pathlib.Path("large.json").write_text(json.dumps(setup))
-    return server
+    return serve(asteroids=asteroids, max_requests=1000), setup
 
 
-def many_targets_in_the_longest_night_at_the_finest_step(port):
-    server = serve_large_setup(port)
-    assert finish(start(server, "large.json", "2027-06-21"), 0).count("(1440 min)") == 100
+def start_longest_plan(*options):
+    server, setup = serve_many_targets(speed=0.001, latitude=-90, max_airmass=3)
+    return server, start(server, write_setup({**setup, "step_minutes": 1}), "2027-06-21", *options)
 
 
-def a_plan_that_waits_to_be_read_holds_up_no_other_run(port):
-    server = serve_large_setup(port)
-    with start(server, "large.json", "2027-06-21", "--every", "1") as paged:
+def many_targets_in_the_longest_night_at_the_finest_step():
+    _, run = start_longest_plan()
+    assert finish(run, 0).count("(1440 min)") == 100
+
+
+def a_plan_that_waits_to_be_read_holds_up_no_other_run():
+    server, paged = start_longest_plan("--every", "1")
+    with paged:
         # As a pager does, this reads the top of a plan that's too long for the pipe.
         assert paged.stdout.readline().startswith("Dark from")
-        finish(start(server, DEMO / "setup.json", "2027-01-07"), 1, seconds=30)
+        finish(start(server, DEMO_SETUP, "2027-01-07"), 1, seconds=30)
         assert paged.poll() is None
         assert paged.stdout.read().count("(1440 min)") == 100
 
 
-def many_fast_targets_in_order_in_the_longest_night(port):
+def many_fast_targets_in_order_in_the_longest_night():
     # Each circles the sky every 15 days, so it's at its southernmost in the night of 2027-06-21.
-    asteroids = {f"A{i}": (i * 3.6, -60, 1) for i in range(100)}
-    server = serve(port, asteroids=asteroids, max_requests=1000)
-    setup = {
-        "site": {"latitude": -86, "longitude": 0},
-        "limits": {"max_airmass": 1e300, "min_moon_separation": 0},
-        "targets": list(asteroids),
-        "server": {"max_requests": 1000, "window_seconds": 2},
-        "tolerance_arcsec": 1,
-        "block_minutes": 10,
-    }
+    server, setup = serve_many_targets(speed=1, latitude=-86, max_airmass=1e300)
+    setup.update(tolerance_arcsec=1, block_minutes=10)
+
     # With nothing left after the coarse requests, the order is worked out for span after span.
     for budget, exit_code, block_count in (1000, 0, 100), (100, 1, 0):
         setup["server"]["budget"] = budget
-        pathlib.Path("large.json").write_text(json.dumps(setup))
-        plan = finish(start(server, "large.json", "2027-06-21", "--order"), exit_code, seconds=30)
+        run = start(server, write_setup(setup), "2027-06-21", "--order")
+        plan = finish(run, exit_code, seconds=30)
         assert plan.count("(10 min)") == block_count, plan
         assert plan.count("positions are missing") == 100 - block_count, plan
 
 
-three_demo_runs_at_once(int(os.environ["PORT"]))
-many_targets_in_the_longest_night_at_the_finest_step(int(os.environ["PORT"]) + 1)
-a_plan_that_waits_to_be_read_holds_up_no_other_run(int(os.environ["PORT"]) + 2)
-the_demo_in_order(int(os.environ["PORT"]) + 3)
-many_fast_targets_in_order_in_the_longest_night(int(os.environ["PORT"]) + 4)
-the_demo_with_rates(int(os.environ["PORT"]) + 5)
-runs_from_two_folders_share_the_limit(int(os.environ["PORT"]) + 6)
+three_demo_runs_at_once()
+many_targets_in_the_longest_night_at_the_finest_step()
+a_plan_that_waits_to_be_read_holds_up_no_other_run()
+the_demo_in_order()
+many_fast_targets_in_order_in_the_longest_night()
+the_demo_with_rates()
+runs_from_two_folders_share_the_limit()
