@@ -5,8 +5,9 @@ import system
 import time { Timestamp }
 import web
 import ./equatorial { Position }
+import ./exchanges { Exchange }
 import ./frames { Site }
-import ./pacing { Exchange, LongWait, Pacer, max_wait }
+import ./pacing { LongWait, Pacer, max_wait }
 import ./tracks { Reason }
 
 const max_tries = 3
@@ -62,7 +63,7 @@ pub fn Ephemeris.positions(edit self, query: Query) -> List<Position> fails Reas
     }
 
     Log.line("{query.target}: {system.unquoted_line(outcome.describe())}")
-    trouble = reason_for(outcome)
+    trouble = exchange.trouble()
     if trouble is :unknown_target | :rejected | :bad_reply { fail trouble }
     if @stopped_by is some(reason) { fail reason }
   }
@@ -95,31 +96,12 @@ fn Ephemeris.ask(edit self, query: Query) -> Exchange {
   )
 }
 
-fn reason_for(outcome: web.SendResult) -> Reason {
-  match outcome {
-    :response(response) => reason_for_status(response.status)
-    :too_large(status, _) => reason_for_status(status)
-    :truncated(status, _) => if status == 200 { :no_answer } else { reason_for_status(status) }
-    :lost(_) | :timed_out | :canceled(_) => :no_answer
-    :not_sent(_) => :unreachable
-    :invalid(_) => :rejected
-  }
-}
-
-table reason_for_status(status: u16) -> Reason {
-  200..=299        => :bad_reply
-  404              => :unknown_target
-  429              => :throttled
-  408 or 500..=599 => :no_answer
-  else             => :rejected
-}
-
 // The pacer counts the server's waits from the reply. This counts Retry-After from when the run
 // goes on, which is later after a 5xx, and adds a short delay to a retry that has none.
 fn Ephemeris.back_off(edit self, exchange: Exchange) {
   if exchange.retry_after is some(asked) {
     if asked > max_wait { @stopped_by = :throttled } else { @pacer.pause(asked) }
-  } else if reason_for(exchange.outcome) is :no_answer | :unreachable {
+  } else if exchange.trouble() is :no_answer | :unreachable {
     @pacer.pause(retry_delay)
   }
 }

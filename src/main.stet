@@ -11,6 +11,7 @@ import system
 import web
 import ./agenda { Agenda }
 import ./ephemeris { Ephemeris, Query }
+import ./exchanges
 import ./history
 import ./night { Evening, Night }
 import ./pacing { Pacer }
@@ -27,7 +28,7 @@ claim never uses network except [Ephemeris.positions]
 claim never uses network except [Pacer.get]
 
 // Nor can a wait go around the limit on its length, but for a reply or another run's turn.
-claim never uses Timer except [pacing.wait, pacing.send, history.History.open]
+claim never uses Timer except [pacing.wait, exchanges.send, history.History.open]
 
 // Plans the night that begins on DATE, with positions from the server at EPHEMERIS_URL.
 data Options {

@@ -6,9 +6,9 @@
 import io
 import rate_limit { WindowLimit, micros_of }
 import tasks
-import time
 import web
-import ./history { AskedWait, History, wait_kept_for }
+import ./exchanges { Exchange, send, timeout }
+import ./history { AskedWait, History }
 import ./tally { Tally }
 
 pub type RequestCount = Int where 1 <= it <= 0x7fff_ffff
@@ -27,8 +27,6 @@ pub type LongWait = asked_for | limit_used_up
 // Under a larger limit, requests are counted in groups. That adds up to a 4,096th of the window to
 // a wait, which is 0.9 s for a window of an hour.
 const exactly_counted = 4096
-
-const timeout: Duration = 20s
 
 // How much later a request may still arrive, after its reply was given up on.
 const max_lateness: Duration = 30s
@@ -136,7 +134,7 @@ pub fn Pacer.get(edit self, path: Url) -> Exchange {
   @history.reserve(Clock.now() + max_journey)
 
   exchange = send(@site, path)
-  @history.wait = exchange.asked_wait(@limit.window)
+  @history.wait = asked_wait(exchange, @limit.window)
   if @history.wait is some(asked) {
     @obey(asked)
 
@@ -144,7 +142,7 @@ pub fn Pacer.get(edit self, path: Url) -> Exchange {
     @history.reserve(Clock.now() + max_lateness) catch e { report_unsaved(e) }
   }
 
-  if may_arrive_later(exchange.outcome) { wait(max_lateness) }
+  if exchange.may_arrive_later() { wait(max_lateness) }
 
   @tally.count(Clock.monotonic())
 
@@ -155,49 +153,15 @@ pub fn Pacer.get(edit self, path: Url) -> Exchange {
 
 fn report_unsaved(problem: io.Error) { Log.line("can't update the history of requests: {problem}") }
 
-// What came of a request. A reply that broke off has a Retry-After too, which `outcome` may lack.
-pub data Exchange { outcome: web.SendResult, retry_after: Duration? }
-
-// To keep the headers of a reply that breaks off, an error needs `truncate_body`, and a 2xx needs
-// its body to be read apart from them.
-fn send(site: web.Site, path: Url) -> Exchange {
-  request = web.Request { headers: [("connection", "close")], timeout, truncate_body: true }
-  var call = web.Client { site }.open(path, request, time_limit: timeout) catch outcome {
-    asked = if outcome is :response(refusal) { retry_after(refusal) } else { none }
-    return Exchange { outcome, retry_after: asked }
-  }
-
-  outcome = web.SendResult.response(read_whole(edit call)) catch failure { failure }
-  Exchange { outcome, retry_after: retry_after(call.response) }
-}
-
-fn read_whole(edit call: web.Call) -> web.Response fails web.SendResult {
-  var body = List<u8>(), piece = List<u8>()
-  while call.next(edit piece) { body.extend(piece) }
-  web.Response { ..call.response, body }
-}
-
-// A date in Retry-After is by the server's clock, which only the reply's Date shows.
-fn retry_after(response: web.Response) -> Duration? {
-  now = Clock.now()
-  sent_at = if response.header("date") is some(date) { time.parse_http(date, now) } else { none }
-  response.retry_after(sent_at else now, limit: wait_kept_for)
-}
-
 // Any reply may ask for a wait. A 429 that doesn't say how long is given a whole window to clear.
-fn Exchange.asked_wait(self, window: Duration) -> AskedWait? {
-  if @retry_after is none and @outcome.status() != 429 { return none }
+fn asked_wait(exchange: Exchange, window: Duration) -> AskedWait? {
+  if exchange.retry_after is none and exchange.outcome.status() != 429 { return none }
   now = Clock.now()
   AskedWait {
     asked_at: now,
-    until: now + (@retry_after else window),
-    needs_margin: @retry_after is none,
+    until: now + (exchange.retry_after else window),
+    needs_margin: exchange.retry_after is none,
   }
-}
-
-// A 5xx may come from a gateway that has yet to pass the request on.
-fn may_arrive_later(outcome: web.SendResult) -> Bool {
-  if outcome.status() is some(status) { status >= 500 } else { not outcome.shows_not_done() }
 }
 
 fn wait(duration: Duration) {
