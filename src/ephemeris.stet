@@ -7,11 +7,10 @@ import web
 import ./equatorial { Position }
 import ./exchanges { Exchange }
 import ./frames { Site }
-import ./pacing { LongWait, Pacer, max_wait }
+import ./pacing { LongWait, Pacer }
 import ./tracks { Reason }
 
 const max_tries = 3
-const retry_delay: Duration = 1s
 
 // A target's position at `count` times, which are `step_seconds` apart.
 pub data Query { target: Text, start: Moment, step_seconds: Int, count: Int }
@@ -56,7 +55,7 @@ pub fn Ephemeris.positions(edit self, query: Query) -> List<Position> fails Reas
     }
 
     @requests_left -= 1
-    @back_off(exchange)
+    if @pacer.is_turned_away() { @stopped_by = :throttled }
     outcome = exchange.outcome
     if outcome is :response(response) and response.status == 200 {
       return read_positions(response.body, query)
@@ -94,16 +93,6 @@ fn Ephemeris.ask(edit self, query: Query) -> Exchange {
   @pacer.get(
     "/positions?target={target}&latitude={latitude}&longitude={longitude}&elevation={elevation}&start={start}&step={step_seconds}&count={count}"
   )
-}
-
-// The pacer counts the server's waits from the reply. This counts Retry-After from when the run
-// goes on, which is later after a 5xx, and adds a short delay to a retry that has none.
-fn Ephemeris.back_off(edit self, exchange: Exchange) {
-  if exchange.retry_after is some(asked) {
-    if asked > max_wait { @stopped_by = :throttled } else { @pacer.pause(asked) }
-  } else if exchange.trouble() is :no_answer | :unreachable {
-    @pacer.pause(retry_delay)
-  }
 }
 
 data Reply is Json { positions: List<Row> }

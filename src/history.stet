@@ -32,7 +32,7 @@ pub type History {
   file: Path,
   lock: io.Lock,
   pub readonly arrivals: List<Moment>,
-  pub wait: AskedWait? = none,  // from the latest reply, and part of every save
+  pub readonly wait: AskedWait? = none,  // from the latest reply, and part of every save
 }
 
 // A relative path would give each working folder a history of its own.
@@ -63,6 +63,14 @@ pub fn History.open(folder: Path, server: Str) -> History {
 // Saves a request that's about to be sent, as though it will arrive at `latest`. That stands if the
 // run is killed before it can `record` the request.
 pub fn History.reserve(self, latest: Moment) { @save(@arrivals + [latest]) }
+
+// Saves the latest reply's wait at once, since the run may be killed before it can `record` the
+// request. That request stays reserved, as though it will arrive at `latest`. A reply with no wait
+// has nothing to save until then.
+pub fn History.save_wait(edit self, wait: AskedWait?, latest: Moment) {
+  @wait = wait
+  if wait is not none { @reserve(latest) }
+}
 
 // Saves a request that has arrived by `now`. It forgets those that are a `window` older, unless
 // they're among the newest.

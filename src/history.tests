@@ -63,8 +63,7 @@ test "a history from before waits were saved still opens, with its requests" {
 
 fn save_wait(wait: AskedWait) {
   var history = History.open("state", "server")
-  history.wait = wait
-  history.reserve(at(30))
+  history.save_wait(wait, at(30))
 }
 
 test "a wait is read back exactly, and is kept by later saves" (needs_margin: Bool) {

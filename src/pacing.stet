@@ -1,4 +1,5 @@
-// Sends requests one at a time, and never faster than a server's limit allows.
+// Sends requests one at a time, and has every rule for waiting: the server's limit, the waits that
+// it asks for, the delay before a retry, and how long is too long.
 //
 // A server counts a request when it arrives, and any request may be held up on the way. So each one
 // is counted here from the last moment at which it could have arrived, and not from when it left.
@@ -18,15 +19,23 @@ pub data RateLimit { max_requests: RequestCount, window: Duration } where 1s <= 
 // This allows for a server whose clock ticks coarsely, or runs a little slow.
 fn RateLimit.margin(self) -> Duration { min(@window / 10, 1s) }
 
+// Under a larger limit, requests are counted in groups, which adds up to a 4,096th of the window to
+// a wait.
+const exactly_counted = 4096
+
 // In place of a longer wait, it's better to print the plan that there is.
-pub const max_wait: Duration = 1h
+const max_wait: Duration = 1h
+
+// A window of `max_wait` is still waited for, so this allows for its margin, and for the 0.9 s that
+// counting in groups may add to it.
+fn RateLimit.longest_wait(self) -> Duration {
+  max_wait + @margin() + if @max_requests > exactly_counted { 1s } else { 0s }
+}
 
 // Why the next request would have to wait longer than that.
 pub type LongWait = asked_for | limit_used_up
 
-// Under a larger limit, requests are counted in groups. That adds up to a 4,096th of the window to
-// a wait, which is 0.9 s for a window of an hour.
-const exactly_counted = 4096
+const retry_delay: Duration = 1s
 
 // How much later a request may still arrive, after its reply was given up on.
 const max_lateness: Duration = 30s
@@ -34,14 +43,58 @@ const max_lateness: Duration = 30s
 // How long after it's reserved a request may arrive. That includes a slow save of the reservation.
 const max_journey: Duration = 10s + timeout + max_lateness
 
-pub type Pacer {
-  site: web.Site,
-  limit: RateLimit,
-  history: History,
-  tally: Tally,
-  asked_until: MonotonicTime = MonotonicTime.distant_past(),  // the server's wait, with no margin
-  paused_until: MonotonicTime = MonotonicTime.distant_past(),
+// Any reply may ask for a wait. A 429 that doesn't say how long is given a whole window to clear.
+fn asked_wait(exchange: Exchange, window: Duration) -> AskedWait? {
+  if exchange.retry_after is none and exchange.outcome.status() != 429 { return none }
+  now = Clock.now()
+  AskedWait {
+    asked_at: now,
+    until: now + (exchange.retry_after else window),
+    needs_margin: exchange.retry_after is none,
+  }
 }
+
+// How long the last exchange holds the next request back, whatever room the limit has. A request is
+// only sent once that's over, so each exchange's hold replaces the one before.
+type Hold {
+  end: MonotonicTime = MonotonicTime.distant_past(),
+  margin: Duration = 0s,
+  ends_fetching: Bool = false,  // for the rest of the run, however little is left of the hold
+}
+
+// Decides what follows an exchange that ended at `ended`. The run goes on from `now`, which is
+// later if the request might still have been on its way.
+fn Hold.after(
+  exchange: Exchange,
+  server_wait: AskedWait?,
+  ended: MonotonicTime,
+  now: MonotonicTime,
+  limit: RateLimit,
+) -> Hold {
+  asked = server_wait else {
+    is_unanswered = exchange.trouble() is :no_answer | :unreachable
+    return if is_unanswered { Hold { end: now + retry_delay } } else { Hold {} }
+  }
+
+  length = asked.end() - asked.asked_at
+  if asked.needs_margin {
+    Hold { end: ended + length, margin: limit.margin() }
+  } else if length > max_wait {
+    Hold { end: ended + length, ends_fetching: true }
+  } else {
+    Hold { end: now + length }
+  }
+}
+
+// Carries on a wait that an earlier run was asked for.
+fn Hold.resume(asked: AskedWait, limit: RateLimit) -> Hold {
+  Hold {
+    end: Clock.monotonic() + (asked.end() - Clock.now()),
+    margin: if asked.needs_margin { limit.margin() } else { 0s },
+  }
+}
+
+pub type Pacer { site: web.Site, limit: RateLimit, history: History, tally: Tally, hold: Hold }
 
 // Waits for any other run that's using the server, and carries on the count and the server's wait
 // from the history in `folder`.
@@ -63,40 +116,25 @@ pub fn Pacer.open(site: web.Site, limit: RateLimit, folder: Path) -> Pacer {
   per = limit.window + limit.margin()
   var tally = Tally(WindowLimit { n: limit.max_requests, per, exact: exactly_counted })
   for age in ages { tally.count(monotonic_now - age) }
-  var pacer = Pacer { site, limit, history, tally }
-  if pacer.history.wait is some(asked) { pacer.obey(asked) }
-  pacer
+  hold = if history.wait is some(asked) { Hold.resume(asked, limit) } else { Hold {} }
+  Pacer { site, limit, history, tally, hold }
 }
 
-// Holds the next request back for at least this long.
-pub fn Pacer.pause(edit self, duration: Duration) {
-  claim identical(@tally, old @tally)
-
-  @paused_until = max(@paused_until, Clock.monotonic() + duration)
-}
-
-// Holds the next request back for what's left of the server's wait.
-fn Pacer.obey(edit self, asked: AskedWait) {
-  claim identical(@tally, old @tally)
-
-  left = asked.end() - Clock.now()
-  @asked_until = Clock.monotonic() + left
-  @pause(if asked.needs_margin { left + @limit.margin() } else { left })
-}
+// Returns true once this run has had a Retry-After that's too long to wait for.
+pub fn Pacer.is_turned_away(self) -> Bool { @hold.ends_fetching }
 
 pub fn Pacer.time_until_turn(self, now: MonotonicTime) -> Duration {
-  max(@paused_until - now, @tally.time_until_room(now))
+  max(@hold.end + @hold.margin - now, @tally.time_until_room(now))
 }
 
 // Waits until a request may be sent, or fails at once if that's over an hour off, margins aside.
 fn Pacer.wait_for_turn(self) fails LongWait {
-  grouping: Duration = if @limit.max_requests > exactly_counted { 1s } else { 0s }
   loop {
     now = Clock.monotonic()
-    if now >= @paused_until and @tally.has_room(now) { return }
-    if @asked_until - now > max_wait { fail LongWait.asked_for }
+    if now >= @hold.end + @hold.margin and @tally.has_room(now) { return }
+    if @hold.end - now > max_wait { fail LongWait.asked_for }
     delay = @time_until_turn(now)
-    if delay > max_wait + @limit.margin() + grouping { fail LongWait.limit_used_up }
+    if delay > @limit.longest_wait() { fail LongWait.limit_used_up }
     wait(delay)
   }
 }
@@ -134,35 +172,20 @@ pub fn Pacer.get(edit self, path: Url) -> Exchange {
   @history.reserve(Clock.now() + max_journey)
 
   exchange = send(@site, path)
-  @history.wait = asked_wait(exchange, @limit.window)
-  if @history.wait is some(asked) {
-    @obey(asked)
-
-    // This saves the wait at once, since the run may be killed before it records the request.
-    @history.reserve(Clock.now() + max_lateness) catch e { report_unsaved(e) }
-  }
-
+  ended = Clock.monotonic()
+  asked = asked_wait(exchange, @limit.window)
+  @history.save_wait(asked, Clock.now() + max_lateness) catch e { report_unsaved(e) }
   if exchange.may_arrive_later() { wait(max_lateness) }
 
   @tally.count(Clock.monotonic())
 
   // If this fails, the reservation stands, and only makes a later run wait longer.
   @history.record(Clock.now(), @tally.limit.per) catch e { report_unsaved(e) }
+  @hold = Hold.after(exchange, asked, ended, Clock.monotonic(), @limit)
   exchange
 }
 
 fn report_unsaved(problem: io.Error) { Log.line("can't update the history of requests: {problem}") }
-
-// Any reply may ask for a wait. A 429 that doesn't say how long is given a whole window to clear.
-fn asked_wait(exchange: Exchange, window: Duration) -> AskedWait? {
-  if exchange.retry_after is none and exchange.outcome.status() != 429 { return none }
-  now = Clock.now()
-  AskedWait {
-    asked_at: now,
-    until: now + (exchange.retry_after else window),
-    needs_margin: exchange.retry_after is none,
-  }
-}
 
 fn wait(duration: Duration) {
   // No wait is longer than an hour, apart from the safety margins.

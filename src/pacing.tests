@@ -19,8 +19,16 @@ type Fate =
 
 type Delay = Int where 0 <= it <= 30_000
 
-// Sends a request for each fate, and returns when the server counted each.
-fn arrivals(fates: [Fate], before_each: concurrent fn(edit Pacer) = no_pause) -> List<Int> {
+fn reply(status: Int, header: Str) -> List<Step> {
+  [
+    test_peers.send(0, "HTTP/1.1 {status} X\r\n{header}content-length: 0\r\n\r\n"),
+    Step { action: :close },
+  ]
+}
+
+// Sends a request for each fate, and returns when the server counted each. Each refusal and error
+// has `header`.
+fn arrivals(fates: [Fate], header: Str = "") -> List<Int> {
   site = web.site("http://ephemeris:80") catch _ { panic("that's an address") }
   var counted = List<Int>()
   outcome = with_peers(
@@ -31,8 +39,8 @@ fn arrivals(fates: [Fate], before_each: concurrent fn(edit Pacer) = no_pause) ->
       if test_peers.read_http_message(edit received) is none { return [] }
       (delay_ms, steps): (Int, List<Step>) = match fates[counted.size] {
         :answered(ms) => (ms, response_steps(ms, 200, ""))
-        :refused => (0, response_steps(0, 403, ""))
-        :late_after_error(ms) => (ms, response_steps(0, 502, ""))
+        :refused => (0, reply(403, header))
+        :late_after_error(ms) => (ms, reply(502, header))
         :dropped => (30_000, [Step { action: :reset }])
         :stalled => (50_000, [])
       }
@@ -43,7 +51,6 @@ fn arrivals(fates: [Fate], before_each: concurrent fn(edit Pacer) = no_pause) ->
     () => {
       var pacer = Pacer.open(site, three_a_minute, "state") catch e { panic("{e}") }
       for _ in fates {
-        before_each(edit pacer)
         _ = pacer.get("/") catch e { panic("{e}") }
       }
     },
@@ -51,8 +58,6 @@ fn arrivals(fates: [Fate], before_each: concurrent fn(edit Pacer) = no_pause) ->
   expect outcome.result is not none and counted.size == fates.size
   counted
 }
-
-fn no_pause(edit _pacer: Pacer) {}
 
 test "a window's worth goes at once, and the next waits no longer than it has to" {
   expect arrivals(List.filled(7, Fate.answered(0))).map(ms => ms / 1000)
@@ -64,21 +69,21 @@ test "a request that was held up counts from when it arrived" {
   expect arrivals(fates).map(ms => ms / 1000) == [15, 15, 15, 76]
 }
 
-test "a pause holds back the next request" {
-  expect arrivals([:refused, :refused], pacer => pacer.pause(7s)).map(ms => ms / 1000) == [7, 14]
+test "each Retry-After holds back the next request" {
+  expect arrivals([:refused, :refused, :refused], "retry-after: 7\r\n").map(ms => ms / 1000)
+    == [0, 7, 14]
 }
 
-test "a shorter pause doesn't cut a longer one short" {
-  expect arrivals([:refused], pacer => {
-    pacer.pause(7s)
-    pacer.pause(1s)
-  })[0] / 1000 == 7
+test "the delay before a retry doesn't cut a Retry-After short" {
+  expect arrivals([:late_after_error(0), :refused], "retry-after: 7\r\n")[1] / 1000 == 30 + 7
 }
 
 test "a request with no clear outcome counts from 30 s after it was given up on" {
   (fate, seconds) = each((Fate.late_after_error(0), 30), (Fate.dropped, 30), (Fate.stalled, 50))
+
+  // The next request also waits a second, as a retry does.
   expect arrivals([fate, :answered(0), :answered(0), :answered(0)])[1..].map(ms => ms / 1000)
-    == [seconds, seconds, seconds + 61]
+    == [seconds + 1, seconds + 1, seconds + 61]
 }
 
 test "whatever becomes of the requests, no window has too many" (fates: [Fate; 10]) {
