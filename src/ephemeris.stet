@@ -19,8 +19,7 @@ pub type Ephemeris {
   pacer: Pacer,
   observer: Site,
   pub readonly requests_left: Size,
-  stopped_by: Reason? = none,         // trouble that any other request would meet too
-  last_was_unanswered: Bool = false,  // the last query had all its tries, and ended with no answer
+  troubles: (Reason?, Reason?) = (none, none),  // why the last two queries failed, oldest first
 }
 
 pub fn Ephemeris.new(take pacer: Pacer, observer: Site, budget: Size) -> Ephemeris {
@@ -38,39 +37,61 @@ pub fn Ephemeris.positions(edit self, query: Query) -> List<Position> fails Reas
     any read_positions(_, asked) returned found { asked == query and found == result }
   }
 
-  if @stopped_by is some(reason) { fail reason }
-  follows_unanswered = replace(edit @last_was_unanswered, false)
-  var trouble = Reason.no_answer
-  for _ in 0..max_tries {
-    if @requests_left == 0 { fail Reason.out_of_budget }
-    exchange = @ask(query) catch e {
-      fail @stop(match e {
-        LongWait(:asked_for) => :throttled
-        LongWait(:limit_used_up) => :limit_used_up
-        io.Error(problem) => {
-          Log.line("can't save the history of requests: {problem}")
-          :unrecorded
-        }
-      })
-    }
-
-    @requests_left -= 1
-    if @pacer.is_turned_away() { @stopped_by = :throttled }
-    outcome = exchange.outcome
-    if outcome is :response(response) and response.status == 200 {
-      return read_positions(response.body, query)
-    }
-
-    Log.line("{query.target}: {system.unquoted_line(outcome.describe())}")
-    trouble = exchange.trouble()
-    if trouble is :unknown_target | :rejected | :bad_reply { fail trouble }
-    if @stopped_by is some(reason) { fail reason }
+  if @reason_to_stop() is some(reason) { fail reason }
+  body = @ask_with_retries(query) catch trouble {
+    @troubles = (@troubles.1, trouble)
+    fail trouble
   }
 
-  // One query with no answer may be that target's trouble, but two in a row are the server's.
-  if trouble is :unreachable | :throttled or follows_unanswered { fail @stop(trouble) }
-  @last_was_unanswered = true
+  @troubles = (@troubles.1, none)
+  read_positions(body, query)
+}
+
+// Returns the trouble that any other request would meet too, if there is one.
+fn Ephemeris.reason_to_stop(self) -> Reason? {
+  if @pacer.is_turned_away() { return :throttled }
+  (earlier, latest) = @troubles
+  match try latest {
+    :unreachable | :throttled | :limit_used_up | :unrecorded => latest
+
+    // One query with no answer may be that target's trouble, but two in a row are the server's.
+    :no_answer if earlier == latest => latest
+    else => none
+  }
+}
+
+// Returns the body of a 200, or fails with the last try's reason.
+fn Ephemeris.ask_with_retries(edit self, query: Query) -> List<u8> fails Reason {
+  var trouble = Reason.no_answer
+  for _ in 0..max_tries {
+    exchange = @ask(query)
+    if exchange.outcome is :response(response) and response.status == 200 { return response.body }
+
+    Log.line("{query.target}: {system.unquoted_line(exchange.outcome.describe())}")
+    trouble = exchange.trouble()
+    if trouble is :unknown_target | :rejected | :bad_reply { break }
+    if @pacer.is_turned_away() { fail Reason.throttled }
+  }
+
   fail trouble
+}
+
+// Makes one request out of the budget. One that the pacer doesn't send costs nothing.
+fn Ephemeris.ask(edit self, query: Query) -> Exchange fails Reason {
+  if @requests_left == 0 { fail Reason.out_of_budget }
+  exchange = @pacer.get(path_for(query, @observer)) catch e {
+    match e {
+      LongWait(:asked_for) => fail Reason.throttled
+      LongWait(:limit_used_up) => fail Reason.limit_used_up
+      io.Error(problem) => {
+        Log.line("can't save the history of requests: {problem}")
+        fail Reason.unrecorded
+      }
+    }
+  }
+
+  @requests_left -= 1
+  exchange
 }
 
 // Returns the earliest time that the server's limit, and any wait that it asked for, allow.
@@ -81,18 +102,11 @@ pub fn Ephemeris.next_request_time(self) -> Moment {
 // Ends this run's turn at the server, by dropping the history and its lock.
 pub fn Ephemeris.close(take self) {}
 
-fn Ephemeris.stop(edit self, reason: Reason) -> Reason {
-  @stopped_by = reason
-  reason
-}
-
-fn Ephemeris.ask(edit self, query: Query) -> Exchange {
+fn path_for(query: Query, observer: Site) -> Url {
   Query { target, step_seconds, count, .. } = query
-  Site { latitude, longitude, elevation } = @observer
+  Site { latitude, longitude, elevation } = observer
   start = Timestamp.of(query.start)
-  @pacer.get(
-    "/positions?target={target}&latitude={latitude}&longitude={longitude}&elevation={elevation}&start={start}&step={step_seconds}&count={count}"
-  )
+  "/positions?target={target}&latitude={latitude}&longitude={longitude}&elevation={elevation}&start={start}&step={step_seconds}&count={count}"
 }
 
 data Reply is Json { positions: List<Row> }

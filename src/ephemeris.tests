@@ -191,6 +191,12 @@ test "a server that keeps refusing, or asks for hours, is left alone" {
   expect session(replies, queries: 2).answers == List.filled(2, Answer.failed(:throttled))
 }
 
+test "a long Retry-After is the reason to stop even on a last try, and before a spent budget" {
+  last = reply(503, header: "retry-after: 3601\r\n")
+  run = session([reply(500), reply(500), last], queries: 2, budget: 3)
+  expect run.answers == List.filled(2, Answer.failed(:throttled))
+}
+
 test "a server that can't be reached is only tried three times in all" {
   run = session([], queries: 2, port: 81)
   expect run.answers == List.filled(2, Answer.failed(:unreachable)) and run.requests_left == 7
