@@ -3,10 +3,11 @@
 part proofs/agenda
 
 import ./equatorial { Position }
+import ./grids { Grid, SpanMinutes }
 import ./limits { Limits, Sight }
 import ./night { Night, Sky }
 import ./order { Block, BlockMinutes, Cost, SlewMinutes, Wish, max_cost }
-import ./refinement { Grid, SpanMinutes }
+import ./refinement
 import ./schedule
 import ./spans { Span }
 import ./tracks { Coverage, Reason, Track }

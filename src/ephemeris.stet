@@ -7,13 +7,16 @@ import web
 import ./equatorial { Position }
 import ./exchanges { Exchange }
 import ./frames { Site }
+import ./grids { Grid }
 import ./pacing { LongWait, Pacer }
 import ./tracks { Reason }
 
 const max_tries = 3
 
-// A target's position at `count` times, which are `step_seconds` apart.
-pub data Query { target: Text, start: Moment, step_seconds: Int, count: Int }
+// Asks for a target's position at each of a grid's samples, in the night that begins at `dusk`.
+pub data Query { target: Text, dusk: Moment, grid: Grid }
+
+fn Query.time_of(self, sample: Int) -> Moment { @dusk + 1s * @grid.second_of(sample) }
 
 pub type Ephemeris {
   pacer: Pacer,
@@ -30,7 +33,7 @@ pub fn Ephemeris.positions(edit self, query: Query) -> List<Position> fails Reas
   // Every request comes out of the budget, which can't go below zero.
   claim web.Http.send.calls.size <= old @requests_left - @requests_left
   claim before web.Http.send(_) { web.Http.send.calls.size < old @requests_left }
-  claim if succeeds { result.size == query.count }
+  claim if succeeds { result.size == query.grid.sample_count() }
 
   // Positions only come from a reply that was checked against this query.
   claim if succeeds {
@@ -103,35 +106,36 @@ pub fn Ephemeris.next_request_time(self) -> Moment {
 pub fn Ephemeris.close(take self) {}
 
 fn path_for(query: Query, observer: Site) -> Url {
-  Query { target, step_seconds, count, .. } = query
+  (target, step, count) = (query.target[..], query.grid.step_seconds(), query.grid.sample_count())
   Site { latitude, longitude, elevation } = observer
-  start = Timestamp.of(query.start)
-  "/positions?target={target}&latitude={latitude}&longitude={longitude}&elevation={elevation}&start={start}&step={step_seconds}&count={count}"
+  start = Timestamp.of(query.time_of(0))
+  "/positions?target={target}&latitude={latitude}&longitude={longitude}&elevation={elevation}&start={start}&step={step}&count={count}"
 }
 
-data Reply is Json { positions: List<Row> }
+data Body is Json { positions: List<Row> }
 data Row is Json { time: Moment, ra: F64, dec: F64 }
 
 fn read_positions(body: [u8], query: Query) -> List<Position> fails Reason {
   // A reply is only used if it has a position for each time that was asked for, in order.
   claim if succeeds {
-    json.decode<Reply>(body) returns sent
-      and sent.positions.size == query.count
-      and result.size == query.count
+    json.decode<Body>(body) returns sent
+      and sent.positions.size == query.grid.sample_count()
+      and result.size == query.grid.sample_count()
       and every i, row in sent.positions {
-        row.time == query.start + 1s * query.step_seconds * i
+        row.time == query.dusk + 1s * (60 * query.grid.start + 15 * query.grid.span_minutes * i)
           and Position.from_degrees(row.ra, row.dec) == result[i]
       }
   }
 
-  reply = json.decode<Reply>(body) catch e { fail bad_reply(query, "{e}") }
-  if reply.positions.size != query.count {
-    fail bad_reply(query, "it has {reply.positions.size} positions, not {query.count}")
+  reply = json.decode<Body>(body) catch e { fail bad_reply(query, "{e}") }
+  count = query.grid.sample_count()
+  if reply.positions.size != count {
+    fail bad_reply(query, "it has {reply.positions.size} positions, not {count}")
   }
 
   var positions = List<Position>()
   for i, row in reply.positions {
-    due = query.start + 1s * query.step_seconds * i
+    due = query.time_of(i)
     if row.time != due { fail bad_reply(query, "it has {row.time} in place of {due}") }
     position = Position.from_degrees(row.ra, row.dec)
       else fail bad_reply(query, "its position at {due} is out of range")

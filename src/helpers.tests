@@ -1,10 +1,10 @@
 import time
 import ./equatorial { Position, unit_vector }
 import ./frames { Site }
+import ./grids { Grid }
 import ./intervals { Interval }
 import ./limits { Limits }
 import ./night { Night }
-import ./refinement { Grid }
 import ./spans { Span }
 
 pub fn position(ra: F64, dec: F64) -> Position {

@@ -16,11 +16,10 @@ import ./history
 import ./night { Evening, Night }
 import ./pacing { Pacer }
 import ./pointings { RowMinutes }
-import ./refinement { Grid }
+import ./refinement
 import ./report { Layout }
 import ./schedule { Target }
 import ./setup { Setup }
-import ./spans
 import ./tracks { Track }
 
 // No request can go around the budget, or the pacing.
@@ -46,15 +45,6 @@ Options is cli.Cli {
 const exit_unrefined: u8 = 1
 const exit_no_plan: u8 = 2
 
-fn query_for(target: Str, night: Night, grid: Grid) -> Query {
-  Query {
-    target,
-    start: night.time_of(grid.start),
-    step_seconds: spans.seconds_per_leg(grid.span_minutes),
-    count: grid.sample_count(),
-  }
-}
-
 spec fn are_tracks_for(setup: Setup, night: Night, tracks: [Track]) -> Bool {
   tracks.size == setup.targets.size and every track in tracks {
     track.minutes.size == night.minutes.size
@@ -71,7 +61,11 @@ fn fetch_tracks(edit server: Ephemeris, setup: Setup, night: Night) -> List<Trac
     setup.step_minutes,
     setup.tolerance_arcsec / 3600.0,
     span => schedule.promising_minutes(span, night, setup.limits),
-    (target, grid) => server.positions(query_for(setup.targets[target].name(), night, grid)),
+    (target, grid) => server.positions(Query {
+      target: setup.targets[target].name(),
+      dusk: night.start,
+      grid,
+    }),
   )
 }
 
@@ -86,7 +80,11 @@ fn fetch_for_order(edit server: Ephemeris, setup: Setup, night: Night) -> (List<
     setup.limits,
     setup.step_minutes,
     setup.tolerance_arcsec / 3600.0,
-    (target, grid) => server.positions(query_for(setup.targets[target].name(), night, grid)),
+    (target, grid) => server.positions(Query {
+      target: setup.targets[target].name(),
+      dusk: night.start,
+      grid,
+    }),
   )
 
   (tracks, ordered)

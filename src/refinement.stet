@@ -1,45 +1,15 @@
 // Decides what to fetch: each target's whole night in coarse spans, and then each span that fails
 // the midpoint check again, in finer ones.
 import ./equatorial { Position }
+import ./grids { Grid, SpanMinutes }
 import ./intervals { Interval }
-import ./series { Series }
-import ./spans { Span, legs_per_span }
+import ./replies { Reply }
+import ./spans { Span }
 import ./tracks { Reason, Track }
-
-pub type SpanMinutes = Int where 1 <= it <= 24 * 60
-
-// What one request covers, which is equal spans end to end from the minute `start`.
-pub data Grid { start: Size, span_minutes: SpanMinutes, span_count: Size }
-
-// Neighboring spans share a sample.
-pub fn Grid.sample_count(self) -> Int { @span_count * legs_per_span + 1 }
-
-pub fn Grid.end(self) -> Int { @start + @span_minutes * @span_count }
 
 // The last span may go on past dawn.
 pub fn coarse_grid(minute_count: Size, step: SpanMinutes) -> Grid {
   Grid { start: 0, span_minutes: step, span_count: minute_count.ceil_div(step) }
-}
-
-fn Grid.split(self, positions: [Position]) -> List<Span> {
-  require positions.size == @sample_count()
-
-  // Each position goes to the time that it was fetched for.
-  claim result.size == @span_count
-  claim every i, span in result {
-    span.interval.start == @start + i * @span_minutes
-      and span.interval.length() == @span_minutes
-      and every k, sample in span.samples { sample == positions[4 * i + k] }
-  }
-
-  List.filled_by(@span_count, i => {
-    start = @start + i * @span_minutes
-    own = positions[i * legs_per_span..]
-    Span {
-      interval: Interval { start, end: start + @span_minutes },
-      samples: [own[0], own[1], own[2], own[3], own[4]],
-    }
-  })
 }
 
 // Returns a grid that covers exactly `interval`, with shorter spans. The miss shrinks with the
@@ -85,8 +55,7 @@ pub fn fetch_into(
     return []
   }
 
-  step = spans.seconds_per_leg(grid.span_minutes)
-  track.add_reply(Series { start: 60 * grid.start, step, positions })
+  track.add_reply(Reply { grid, positions })
   if track.is_revised { return [] }
 
   var rough = List<Span>()

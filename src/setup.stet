@@ -2,10 +2,10 @@
 import json { Json }
 import system
 import ./frames { Site }
+import ./grids { SpanMinutes }
 import ./limits { Limits }
 import ./order { BlockMinutes, SlewMinutes }
 import ./pacing { RateLimit, RequestCount }
-import ./refinement { SpanMinutes }
 
 pub type WindowSeconds = Int where 1 <= it <= 365 * 86_400
 pub type Tolerance = F64 where 0.0 < it <= F64.max_value(), "must be more than 0"

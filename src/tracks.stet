@@ -1,6 +1,6 @@
 // What's known of one target's position in each minute of a night.
 import ./intervals { Interval }
-import ./series { Series }
+import ./replies { Reply, agree }
 import ./spans { Span }
 
 // Why a span wasn't refined.
@@ -26,7 +26,7 @@ pub type Coverage = checked(Frozen<Span>) | unrefined(Reason)
 pub type Track {
   pub readonly tolerance: F64,
   pub readonly minutes: List<Coverage>,
-  pub readonly replies: List<Frozen<Series>> = [],
+  pub readonly replies: List<Frozen<Reply>> = [],
   pub readonly is_revised: Bool = false,
 }
   // A minute only has a position if it's inside a span that passed the midpoint check.
@@ -40,11 +40,11 @@ pub type Track {
     every coverage in @minutes { coverage is :unrefined(_) }
   }
 
-spec fn all_agree(replies: [Frozen<Series>], tolerance: F64) -> Bool {
+spec fn all_agree(replies: [Frozen<Reply>], tolerance: F64) -> Bool {
   opaque
 
   every later in 0..replies.size {
-    every earlier in 0..later { series.agree(replies[earlier], replies[later], tolerance) }
+    every earlier in 0..later { agree(replies[earlier], replies[later], tolerance) }
   }
 }
 
@@ -54,7 +54,7 @@ pub fn Track.new(minute_count: Size, tolerance: F64) -> Track {
 
 // Keeps a reply, and gives up the whole night if it contradicts an earlier one. Every one counts,
 // since two may each be within the tolerance of a third, but not of each other.
-pub fn Track.add_reply(edit self, take reply: Series) {
+pub fn Track.add_reply(edit self, take reply: Reply) {
   claim @minutes.size == old @minutes.size and identical(@tolerance, old @tolerance)
   claim @is_revised or @minutes == old @minutes
   claim @replies == old @replies + [Frozen.of(reply)]
