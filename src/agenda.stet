@@ -10,7 +10,7 @@ import ./order { Block, BlockMinutes, Cost, SlewMinutes, Wish, max_cost }
 import ./refinement
 import ./schedule
 import ./spans { Span }
-import ./tracks { Coverage, Reason, Track }
+import ./tracks { Coverage, Reason, Track, Update }
 
 // Why a target has no block.
 pub type Omission = no_room | positions_missing | no_window(BlockMinutes)
@@ -87,14 +87,10 @@ fn Prospect.fetch(
   proved require @is_current(night, limits)
   claim @is_current(night, limits) and identical(@track.tolerance, old @track.tolerance)
 
-  rough = refinement.fetch_into(edit @track, grid, fetch)
-  if @track.is_revised {
-    @rough.clear()
-    @update_costs(0, @costs.size, night, limits)
-  } else {
-    @update_costs(grid.start, grid.end(), night, limits)
-    for span in rough { @put_off(span, night, limits) }
-  }
+  Update { replaced, rough } = @track.fetch(grid, fetch)
+  @rough.retain(span => not replaced.has(span.interval.start))
+  @update_costs(replaced.start, replaced.end, night, limits)
+  for span in rough { @put_off(span, night, limits) }
 }
 
 // Works out the costs again from `start` up to `end`, by the checked positions alone.

@@ -24,6 +24,8 @@ pub fn Grid.sample_at(self, second: Int) -> Int? {
 
 pub fn Grid.end(self) -> Int { @start + @span_minutes * @span_count }
 
+pub fn Grid.interval(self) -> Interval { Interval { start: @start, end: @end() } }
+
 pub fn Grid.split(self, positions: [Position]) -> List<Span> {
   require positions.size == @sample_count()
 

@@ -3,7 +3,6 @@
 import ./equatorial { Position }
 import ./grids { Grid, SpanMinutes }
 import ./intervals { Interval }
-import ./replies { Reply }
 import ./spans { Span }
 import ./tracks { Reason, Track }
 
@@ -28,47 +27,6 @@ pub fn finer_grid(interval: Interval, miss: F64, tolerance: F64) -> Grid {
   }
 
   Grid { start: interval.start, span_minutes, span_count: length / span_minutes }
-}
-
-// Fetches a grid's positions into the track, and returns the spans that need finer ones. Nothing
-// more is fetched for a target whose positions the server has changed.
-pub fn fetch_into(
-  edit track: Track,
-  grid: Grid,
-  fetch: fn() -> List<Position> fails Reason,
-) -> List<Span> {
-  claim track.minutes.size == old track.minutes.size
-  claim identical(track.tolerance, old track.tolerance)
-
-  // It only touches the grid's minutes, unless the server has changed its positions.
-  claim track.is_revised or every minute, coverage in track.minutes {
-    grid.start <= minute < grid.end() or coverage == (old track.minutes)[minute]
-  }
-
-  claim every span in result {
-    grid.start <= span.interval.start and span.interval.end <= grid.end()
-  }
-
-  if track.is_revised { return [] }
-  positions = fetch() catch reason {
-    track.give_up(Interval { start: grid.start, end: grid.end() }, reason)
-    return []
-  }
-
-  track.add_reply(Reply { grid, positions })
-  if track.is_revised { return [] }
-
-  var rough = List<Span>()
-  for span in grid.split(positions) {
-    if span.interval.start >= track.minutes.size or track.accept(span) { continue }
-    if span.interval.length() == 1 {
-      track.give_up(span.interval, :too_fast)
-    } else {
-      rough.push(span)
-    }
-  }
-
-  rough
 }
 
 // A request that's waiting to be made.
@@ -108,7 +66,8 @@ pub fn refine(
   }
 
   while jobs.pop(goes_first) is some(job) {
-    for span in fetch_into(edit tracks[job.target], job.grid, () => fetch(job.target, job.grid)) {
+    update = tracks[job.target].fetch(job.grid, () => fetch(job.target, job.grid))
+    for span in update.rough {
       grid = finer_grid(span.interval, span.miss(), tolerance)
       jobs.push(Job { target: job.target, grid, worth: worth(span) }, goes_first)
     }

@@ -1,4 +1,6 @@
 // What's known of one target's position in each minute of a night.
+import ./equatorial { Position }
+import ./grids { Grid }
 import ./intervals { Interval }
 import ./replies { Reply, agree }
 import ./spans { Span }
@@ -26,8 +28,8 @@ pub type Coverage = checked(Frozen<Span>) | unrefined(Reason)
 pub type Track {
   pub readonly tolerance: F64,
   pub readonly minutes: List<Coverage>,
-  pub readonly replies: List<Frozen<Reply>> = [],
-  pub readonly is_revised: Bool = false,
+  replies: List<Frozen<Reply>> = [],
+  is_revised: Bool = false,
 }
   // A minute only has a position if it's inside a span that passed the midpoint check.
   claim every minute, coverage in @minutes {
@@ -52,19 +54,55 @@ pub fn Track.new(minute_count: Size, tolerance: F64) -> Track {
   Track { tolerance, minutes: List.filled(minute_count, Coverage.unrefined(:not_fetched)) }
 }
 
-// Keeps a reply, and gives up the whole night if it contradicts an earlier one. Every one counts,
-// since two may each be within the tolerance of a third, but not of each other.
-pub fn Track.add_reply(edit self, take reply: Reply) {
-  claim @minutes.size == old @minutes.size and identical(@tolerance, old @tolerance)
-  claim @is_revised or @minutes == old @minutes
-  claim @replies == old @replies + [Frozen.of(reply)]
+// What a fetch did to a track. All that was known of the minutes in `replaced` is out of date.
+// `rough` has the spans among them that failed the midpoint check, and could be fetched again.
+pub data Update { replaced: Interval, rough: List<Span> = [] }
 
-  if @replies.any(earlier => reply.contradicts(earlier, @tolerance)) {
-    @is_revised = true
-    @minutes = List.filled(@minutes.size, Coverage.unrefined(:revised))
+// Fetches a grid's positions into the track, unless the target has been given up.
+pub fn Track.fetch(edit self, grid: Grid, fetch: fn() -> List<Position> fails Reason) -> Update {
+  claim @minutes.size == old @minutes.size and identical(@tolerance, old @tolerance)
+
+  // It only touches the grid's minutes, unless the server has changed its positions.
+  claim @is_revised or (result.replaced.start == grid.start and result.replaced.end == grid.end())
+  claim every minute, coverage in @minutes {
+    result.replaced.has(minute) or coverage == (old @minutes)[minute]
   }
 
-  @replies.push(Frozen.of(reply))
+  claim every span in result.rough {
+    grid.start <= span.interval.start and span.interval.end <= grid.end()
+  }
+
+  if @is_revised { return Update { replaced: grid.interval() } }
+  positions = fetch() catch reason {
+    @give_up(grid.interval(), reason)
+    return Update { replaced: grid.interval() }
+  }
+
+  @add_reply(Reply { grid, positions })
+}
+
+// Takes a reply's spans, or gives up the whole night if it contradicts an earlier reply. Every one
+// counts, since two may each be within the tolerance of a third, but not of each other.
+fn Track.add_reply(edit self, take reply: Reply) -> Update {
+  require not @is_revised
+  claim @minutes.size == old @minutes.size and identical(@tolerance, old @tolerance)
+  claim @replies == old @replies + [Frozen.of(reply)]
+
+  kept = Frozen.of(reply)
+  @is_revised = @replies.any(earlier => kept.contradicts(earlier, @tolerance))
+  @replies.push(kept)
+  if @is_revised {
+    @minutes = List.filled(@minutes.size, Coverage.unrefined(:revised))
+    return Update { replaced: Interval { start: 0, end: @minutes.size } }
+  }
+
+  var rough = List<Span>()
+  for span in kept.grid.split(kept.positions) {
+    if span.interval.start >= @minutes.size or @accept(span) { continue }
+    if span.interval.length() == 1 { @give_up(span.interval, :too_fast) } else { rough.push(span) }
+  }
+
+  Update { replaced: kept.grid.interval(), rough }
 }
 
 // Takes the span's positions if it passes the midpoint check, and returns whether it did. The
@@ -96,12 +134,12 @@ pub fn Track.give_up(edit self, interval: Interval, reason: Reason) {
   }
 }
 
-pub data Gap { interval: Interval, reason: Reason }
-
 // Returns true if a span couldn't be refined, as opposed to one that nothing needed.
 pub fn Track.has_failed_span(self) -> Bool {
   @minutes.any(coverage => coverage is :unrefined(reason) and reason is not :not_needed)
 }
+
+pub data Gap { interval: Interval, reason: Reason }
 
 // Returns the unrefined spans, with neighbors joined if they have the same reason.
 pub fn Track.gaps(self) -> List<Gap> {
