@@ -1,19 +1,24 @@
 // Where to point at each row of a table, and how to follow the target from there.
-import ./equatorial { Position }
+import ./equatorial { Position, separation }
 import ./intervals { Interval }
 import ./rates { Rates }
+import ./spans { Span }
 import ./tracks { Track }
 
 pub type RowMinutes = Int where 1 <= it
 
-// The position is for the start of the minute.
-pub data Pointing { minute: Size, position: Position, rates: Rates }
+// The position is for the start of the minute. `span` is that minute's own, and the next minute may
+// have another, or none.
+pub data Pointing { minute: Size, span: Frozen<Span>, position: Position, rates: Rates }
 
-// Returns the position at a second of a minute, by that minute's own span. The next minute may have
-// another span, or none.
-fn position_in(track: Track, minute: Int, second: Int) -> Position {
+// Returns how far the target moves in the minute.
+pub fn Pointing.arcsec_per_minute(self) -> F64 {
+  separation(@position, @span.position_at(60 * @minute + 60)) * 3600.0
+}
+
+fn span_of(track: Track, minute: Int) -> Frozen<Span> {
   :checked(span) = track.minutes[minute] else panic("a scheduled minute was checked")
-  span.position_at(60 * minute + second)
+  span
 }
 
 // Returns one for every `row_minutes` of the window, and for its last minute.
@@ -21,6 +26,7 @@ pub fn pointings_for(track: Track, window: Interval, row_minutes: RowMinutes) ->
   claim every pointing in result {
     window.has(pointing.minute)
       and track.minutes[pointing.minute] is :checked(span)
+      and pointing.span == span
       and pointing.position == span.position_at(60 * pointing.minute)
   }
 
@@ -48,12 +54,14 @@ pub fn pointings_for(track: Track, window: Interval, row_minutes: RowMinutes) ->
 
   List.filled_by(minutes.size, i => {
     minute = minutes[i]
-    position = position_in(track, minute, 0)
+    span = span_of(track, minute)
+    position = span.position_at(60 * minute)
     rates = match minutes.get(i + 1) {
-      some(next) => Rates.between(position, position_in(track, next, 0), next - minute)
-      none => Rates.between(position, position_in(track, minute, 60), 1)
+      some(next) =>
+        Rates.between(position, span_of(track, next).position_at(60 * next), next - minute)
+      none => Rates.between(position, span.position_at(60 * minute + 60), 1)
     }
 
-    Pointing { minute, position, rates }
+    Pointing { minute, span, position, rates }
   })
 }

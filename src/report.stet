@@ -2,32 +2,45 @@
 import time
 import unicode
 import ./agenda { Agenda, Omission }
-import ./equatorial { Declination, RightAscension, separation }
+import ./equatorial { Declination, RightAscension }
 import ./intervals { Interval }
+import ./limits { Sight }
 import ./night { Night }
 import ./pointings { Pointing, RowMinutes, pointings_for }
-import ./rates { Rates }
 import ./schedule { Target }
 import ./tracks { Track }
 
 // Each table has a row to point the telescope by every `row_minutes`.
 pub data Layout { row_minutes: RowMinutes, has_rates: Bool = false }
 
-// The rates come straight after Arcsec/min.
-const rates_column = 4
+// A table's columns, from left to right.
+table Column | title: Str       | alignment: unicode.Align | is_rate: Bool {
+  utc        | "UTC"            | :left                    | false
+  ra         | "RA"             | :left                    | false
+  dec        | "Dec"            | :left                    | false
+  speed      | "Arcsec/min"     | :right                   | false
+  ra_rate    | "RA s/min"       | :right                   | true
+  dec_rate   | "Dec arcsec/min" | :right                   | true
+  airmass    | "Airmass"        | :right                   | false
+  moon       | "Moon"           | :right                   | false
+}
+
+fn Layout.columns(self) -> List<Column> {
+  Column.all.filter(column => @has_rates or not column.is_rate)
+}
 
 // Returns the agenda's blocks, or every window if there's no agenda, and then what couldn't be
 // scheduled.
 pub fn night_plan(night: Night, targets: [Target], layout: Layout, agenda: Agenda? = none) -> Text {
   // Each window that's written is one of its target's own.
-  claim before window_text(_, target, window, _) {
+  claim before pointing_table(_, target, window, _) {
     if agenda is none {
       target.windows.has(window) and any own in targets { identical(own, target) }
     }
   }
 
   // Each block that's written is one of the agenda's, with its own target.
-  claim before window_text(_, target, window, _) {
+  claim before pointing_table(_, target, window, _) {
     if agenda is some(ordered) {
       any block in ordered.blocks {
         block.interval == window
@@ -68,7 +81,7 @@ fn windows_text(night: Night, targets: [Target], layout: Layout) -> Text {
 
   var text = ""
   for (window, index) in windows.sorted_by(((window, _)) => window.start) {
-    text.add(window_text(night, targets[index], window, layout))
+    text.add(pointing_table(night, targets[index], window, layout))
   }
 
   if not unscheduled.is_empty() { text.add("\nNo window found for:\n{unscheduled}") }
@@ -78,7 +91,7 @@ fn windows_text(night: Night, targets: [Target], layout: Layout) -> Text {
 fn agenda_text(night: Night, targets: [Target], agenda: Agenda, layout: Layout) -> Text {
   var text = ""
   for block in agenda.blocks {
-    text.add(window_text(night, targets[block.target], block.interval, layout))
+    text.add(pointing_table(night, targets[block.target], block.interval, layout))
   }
 
   var left_out = List<List<Text>>()
@@ -102,42 +115,37 @@ fn why(omission: Omission, track: Track) -> Text {
   }
 }
 
-fn window_text(night: Night, target: Target, window: Interval, layout: Layout) -> Text {
-  claim before pointing_row(_, track, pointing) {
-    identical(track, target.track) and window.has(pointing.minute)
+// Returns the heading and the table of a window or a block.
+fn pointing_table(night: Night, target: Target, interval: Interval, layout: Layout) -> Text {
+  claim before pointing_row(_, track, pointing, _) {
+    identical(track, target.track) and interval.has(pointing.minute)
   }
 
-  titles: List<Text> = ["UTC", "RA", "Dec", "Arcsec/min", "Airmass", "Moon"]
-  var rows: List<List<Text>> = [layout.columns(titles, ["RA s/min", "Dec arcsec/min"])]
-  for pointing in pointings_for(target.track, window, layout.row_minutes) {
-    row = pointing_row(night, target.track, pointing)
-    rows.push(layout.columns(row, rate_cells(pointing.rates)))
+  columns = layout.columns()
+  var rows: List<List<Text>> = [columns.map(column => Text(column.title))]
+  for pointing in pointings_for(target.track, interval, layout.row_minutes) {
+    rows.push(pointing_row(night, target.track, pointing, columns))
   }
 
-  heading = "\n{period(night, window)}  {target.name}  ({window.length()} min)\n"
-  heading + indented_table(rows, [:left, :left, :left, :right, :right, :right, :right, :right])
-}
-
-fn Layout.columns(self, usual: [Text], rates: [Text]) -> List<Text> {
-  if @has_rates { usual[..rates_column] + rates + usual[rates_column..] } else { copy usual }
+  heading = "\n{period(night, interval)}  {target.name}  ({interval.length()} min)\n"
+  heading + indented_table(rows, columns.map(column => column.alignment))
 }
 
 // The position is for the start of the minute. The airmass and the moon are its worst.
-fn pointing_row(night: Night, track: Track, pointing: Pointing) -> List<Text> {
-  Pointing { minute, position, .. } = pointing
-  (:checked(span), some(sight)) = (track.minutes[minute], schedule.sight_at(track, night, minute))
-    else panic("a scheduled minute was checked")
-  [
-    clock_time(night.time_of(minute)),
-    format_ra(position.ra),
-    format_dec(position.dec),
-    (separation(position, span.position_at(60 * minute + 60)) * 3600.0).to_fixed(1),
-    sight.worst_airmass().to_fixed(2),
-    sight.worst_moon_separation().to_fixed(1),
-  ]
+fn pointing_row(night: Night, track: Track, pointing: Pointing, columns: [Column]) -> List<Text> {
+  Pointing { minute, span, position, rates } = pointing
+  sight = Sight.of(span, track.tolerance, minute, night.minutes[minute])
+  columns.map(column => match column {
+    :utc => clock_time(night.time_of(minute))
+    :ra => format_ra(position.ra)
+    :dec => format_dec(position.dec)
+    :speed => pointing.arcsec_per_minute().to_fixed(1)
+    :ra_rate => with_sign(rates.ra)
+    :dec_rate => with_sign(rates.dec)
+    :airmass => sight.worst_airmass().to_fixed(2)
+    :moon => sight.worst_moon_separation().to_fixed(1)
+  })
 }
-
-fn rate_cells(rates: Rates) -> List<Text> { [with_sign(rates.ra), with_sign(rates.dec)] }
 
 fn with_sign<D: Decimal>(rate: D) -> Text { "{if rate.units < 0 { "" } else { "+" }}{rate.text()}" }
 

@@ -3,6 +3,7 @@ import extra/space { Quat }
 import ./helpers { equator_span, moment, position, usual_limits }
 import ./night { Sky }
 import ./printed { Printed }
+import ./rates { Rates }
 
 test "coordinates round to their last digit, and carry" {
   expect format_ra(position(213.9154, 0.0).ra) == "14:15:39.7"
@@ -11,6 +12,8 @@ test "coordinates round to their last digit, and carry" {
   expect format_dec(position(0.0, -0.5).dec) == "-00:30:00"
   expect format_dec(position(0.0, 89.99999).dec) == "+90:00:00"
 }
+
+fn rate_cells(rates: Rates) -> List<Text> { [with_sign(rates.ra), with_sign(rates.dec)] }
 
 test "every rate has a sign, and zero has a plus" {
   expect rate_cells(Rates { ra: 0, dec: 0 }) == ["+0.000", "+0.00"]
