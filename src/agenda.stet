@@ -13,7 +13,10 @@ import ./spans { Span }
 import ./tracks { Coverage, Reason, Track, Update }
 
 // Why a target has no block.
-pub type Omission = no_room | positions_missing | no_window(BlockMinutes)
+pub type Omission = no_room(Basis) | positions_missing | no_window(BlockMinutes, Basis)
+
+// Whether a reason rests on a night that was all checked, or is only a guess.
+pub type Basis = checked | unchecked
 
 // The blocks are in time order, and the targets that were left out are in the setup's.
 pub data Agenda { blocks: List<Block>, left_out: List<(Size, Omission)> }
@@ -173,12 +176,13 @@ fn left_out_of(blocks: [Block], wishes: [Wish], tracks: [Track]) -> List<(Size, 
 }
 
 fn omission(wish: Wish, track: Track) -> Omission {
+  basis: Basis = if track.gaps().is_empty() { :checked } else { :unchecked }
   if wish.fits_alone() {
-    :no_room
+    :no_room(basis)
   } else if track.has_failed_span() {
     :positions_missing
   } else {
-    :no_window(wish.length)
+    :no_window(wish.length, basis)
   }
 }
 

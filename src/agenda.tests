@@ -1,5 +1,5 @@
 import random
-import ./helpers { Flyby, kitt_peak, night_at, star, usual_limits }
+import ./helpers { Flyby, equator_span, kitt_peak, night_at, star, usual_limits }
 import ./intervals { Interval }
 import ./slow_order { Candidate }
 import ./tracks { Gap }
@@ -77,20 +77,38 @@ test "a block moves off a span that couldn't be refined, and the next best is fe
 
 test "a target with no room costs only its coarse request" {
   outcome = Trial { flybys: [star(112.0, 30.0), runner(112.0)], lengths: [500, 200] }.run()
-  expect outcome.requests.size == 2 and outcome.agenda.left_out == [(1, :no_room)]
+  expect outcome.requests.size == 2 and outcome.agenda.left_out == [(1, :no_room(:unchecked))]
 }
 
 test "no room is the reason before missing positions are, and those before no window" {
   flybys = [runner(112.0), star(0.0, 30.0), star(0.0, 30.0), star(100.0, -70.0)]
   outcome = Trial { flybys, lengths: [20, 179, 20, 45], rejected: [2] }.run()
   expect outcome.agenda.left_out
-    == [(1, :no_window(179)), (2, :positions_missing), (3, :no_window(45))]
+    == [(1, :no_window(179, :checked)), (2, :positions_missing), (3, :no_window(45, :checked))]
 
   // The second loses the two hours that were free, and the first target has the others.
   crowded =
     Trial { flybys: [star(0.0, 30.0), runner(20.0)], lengths: [150, 60], rejected: [2, 3] }.run()
   expect crowded.tracks[1].gaps().any(gap => gap.reason is :rejected)
-  expect crowded.agenda.left_out == [(1, :no_room)]
+  expect crowded.agenda.left_out == [(1, :no_room(:unchecked))]
+}
+
+test "any unrefined minute makes no room or no window a guess, whatever its reason" {
+  (fitting, hopeless) = (Wish(8, List<Cost?>.filled(8, 1)), Wish(9, List<Cost?>.filled(8, 1)))
+  var track = Track.new(8, tolerance)
+  expect track.accept(equator_span(0, 8, [0.0; 5]))
+  expect omission(fitting, track) == :no_room(:checked)
+  expect omission(hopeless, track) == :no_window(9, :checked)
+
+  (minute, reason) = (each(0, 7), each(Reason.all))
+  track.give_up(Interval { start: minute, end: minute + 1 }, reason)
+  expect omission(fitting, track) == :no_room(:unchecked)
+  expect omission(hopeless, track)
+    == if reason is :not_needed {
+      Omission.no_window(9, :unchecked)
+    } else {
+      Omission.positions_missing
+    }
 }
 
 // ## A slow model, which keeps only the spans and works all else out afresh for each request
@@ -194,12 +212,13 @@ fn Trial.expect_as_modeled(self, night: Night) {
     }
 
     if blocks.any(block => block.target == target) { continue }
+    basis: Basis = if reasons.all(reason => reason is none) { :checked } else { :unchecked }
     if not slow_order.timetables(candidates, @slew, [target], 0).is_empty() {
-      left_out.push((target, :no_room))
+      left_out.push((target, :no_room(basis)))
     } else if reasons.any(reason => reason is some(why) and why is not :not_needed) {
       left_out.push((target, :positions_missing))
     } else {
-      left_out.push((target, :no_window(@lengths[target])))
+      left_out.push((target, :no_window(@lengths[target], basis)))
     }
   }
 

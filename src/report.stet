@@ -1,7 +1,7 @@
 // The night plan, as text.
 import time
 import unicode
-import ./agenda { Agenda, Omission }
+import ./agenda { Agenda, Basis, Omission }
 import ./equatorial { Declination, RightAscension }
 import ./intervals { Interval }
 import ./limits { Sight }
@@ -96,7 +96,7 @@ fn agenda_text(night: Night, targets: [Target], agenda: Agenda, layout: Layout) 
 
   var left_out = List<List<Text>>()
   for (index, omission) in agenda.left_out {
-    left_out.push([targets[index].name, why(omission, targets[index].track)])
+    left_out.push([targets[index].name, omission_text(omission)])
   }
 
   if not left_out.is_empty() {
@@ -106,13 +106,17 @@ fn agenda_text(night: Night, targets: [Target], agenda: Agenda, layout: Layout) 
   text
 }
 
-fn why(omission: Omission, track: Track) -> Text {
-  caveat = if track.gaps().is_empty() { "" } else { " (on unchecked positions)" }
+fn omission_text(omission: Omission) -> Text {
   match omission {
-    :no_room => "no room{caveat}"
+    :no_room(basis) => "no room{caveat(basis)}"
     :positions_missing => "positions are missing"
-    :no_window(length) => "no window of {length} min{caveat}"
+    :no_window(length, basis) => "no window of {length} min{caveat(basis)}"
   }
+}
+
+table caveat(basis: Basis) -> Str {
+  :checked   => ""
+  :unchecked => " (on unchecked positions)"
 }
 
 // Returns the heading and the table of a window or a block.

@@ -94,13 +94,10 @@ test "every window and every unrefined span is printed, once" (a: [Minute; 8], b
   expect printed.unscheduled.has(name) == not minutes.has(:overhead)
 }
 
-test "any unrefined minute makes no room or no window a guess, whatever its reason" {
-  var track = target("A", 0, [0.0; 5]).track
-  expect why(:no_room, track) == "no room" and why(:no_window(9), track) == "no window of 9 min"
-
-  minute = each(0, 7)
-  track.give_up(Interval { start: minute, end: minute + 1 }, each(tracks.Reason.all))
-  expect why(:no_room, track) == "no room (on unchecked positions)"
-  expect why(:no_window(9), track) == "no window of 9 min (on unchecked positions)"
-  expect why(:positions_missing, track) == "positions are missing"
+test omission_text {
+  :no_room(:checked)        => "no room"
+  :no_room(:unchecked)      => "no room (on unchecked positions)"
+  :no_window(9, :checked)   => "no window of 9 min"
+  :no_window(9, :unchecked) => "no window of 9 min (on unchecked positions)"
+  :positions_missing        => "positions are missing"
 }
