@@ -90,7 +90,16 @@ fn Prospect.fetch(
   proved require @is_current(night, limits)
   claim @is_current(night, limits) and identical(@track.tolerance, old @track.tolerance)
 
-  Update { replaced, rough } = @track.fetch(grid, fetch)
+  update = @track.fetch(grid, fetch)
+  @catch_up(update, night, limits)
+}
+
+// Brings the rough spans and the costs up to date with the track.
+fn Prospect.catch_up(edit self, update: Update, night: Night, limits: Limits) {
+  proved require @is_current_outside(update.replaced.start, update.replaced.end, night, limits)
+  claim @is_current(night, limits) and identical(@track.tolerance, old @track.tolerance)
+
+  Update { replaced, rough } = update
   @rough.retain(span => not replaced.has(span.interval.start))
   @update_costs(replaced.start, replaced.end, night, limits)
   for span in rough { @put_off(span, night, limits) }

@@ -34,6 +34,7 @@ pub fn Ephemeris.positions(edit self, query: Query) -> List<Position> fails Reas
   claim web.Http.send.calls.size <= old @requests_left - @requests_left
   claim before web.Http.send(_) { web.Http.send.calls.size < old @requests_left }
   claim if succeeds { result.size == query.grid.sample_count() }
+  claim never fails :not_needed  // Only an order gives that reason.
 
   // Positions only come from a reply that was checked against this query.
   claim if succeeds {

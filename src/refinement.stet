@@ -57,6 +57,8 @@ pub fn refine(
     track.minutes.size == minute_count and identical(track.tolerance, tolerance)
   }
 
+  claim every track in result { track.needs_every_minute() }
+
   var tracks = List.filled(target_count, Track.new(minute_count, tolerance))
   var jobs = Heap<Job>()
   coarse = coarse_grid(minute_count, step)

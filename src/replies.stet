@@ -13,13 +13,20 @@ fn are_apart(a: Position, b: Position, tolerance: F64) -> Bool {
   separation(a, b) > tolerance + rounding
 }
 
+// A sample's time, worded apart from `Grid.second_of`.
+spec fn quarter_minute(grid: Grid, sample: Int) -> Int {
+  4 * grid.start + sample * grid.span_minutes
+}
+
 // For every time that both have, their positions are within the tolerance of each other.
 pub spec fn agree(earlier: Reply, later: Reply, tolerance: F64) -> Bool {
   opaque
 
   every i, a in earlier.positions {
     every k, b in later.positions {
-      if earlier.grid.second_of(i) == later.grid.second_of(k) { not are_apart(a, b, tolerance) }
+      if quarter_minute(earlier.grid, i) == quarter_minute(later.grid, k) {
+        not are_apart(a, b, tolerance)
+      }
     }
   }
 }

@@ -6,6 +6,7 @@ import ./equatorial { Declination, RightAscension }
 import ./intervals { Interval }
 import ./limits { Sight }
 import ./night { Night }
+import ./plans { Plan }
 import ./pointings { Pointing, RowMinutes, pointings_for }
 import ./schedule { Target }
 import ./tracks { Track }
@@ -31,44 +32,44 @@ fn Layout.columns(self) -> List<Column> {
 
 // Returns the agenda's blocks, or every window if there's no agenda, and then what couldn't be
 // scheduled.
-pub fn night_plan(night: Night, targets: [Target], layout: Layout, agenda: Agenda? = none) -> Text {
+pub fn night_plan(night: Night, plan: Plan, layout: Layout) -> Text {
   // Each window that's written is one of its target's own.
   claim before pointing_table(_, target, window, _) {
-    if agenda is none {
-      target.windows.has(window) and any own in targets { identical(own, target) }
+    if plan.agenda is none {
+      target.windows.has(window) and any own in plan.targets { identical(own, target) }
     }
   }
 
   // Each block that's written is one of the agenda's, with its own target.
-  claim before pointing_table(_, target, window, _) {
-    if agenda is some(ordered) {
+  claim before pointing_table(_, target, interval, _) {
+    if plan.agenda is some(ordered) {
       any block in ordered.blocks {
-        block.interval == window
-          and block.target < targets.size
-          and identical(targets[block.target], target)
+        block.interval == interval
+          and block.target < plan.targets.size
+          and identical(plan.targets[block.target], target)
       }
     }
   }
 
-  var plan = "Dark from {date_and_time(night.start)} to {date_and_time(night.end())} UTC\n"
-  plan.add(match agenda {
-    some(ordered) => agenda_text(night, targets, ordered, layout)
-    none => windows_text(night, targets, layout)
+  var text = "Dark from {date_and_time(night.start)} to {date_and_time(night.end())} UTC\n"
+  text.add(match plan.agenda {
+    some(ordered) => agenda_text(night, plan.targets, ordered, layout)
+    none => windows_text(night, plan.targets, layout)
   })
 
   var gaps = List<List<Text>>()
-  for target in targets {
+  for target in plan.targets {
     for gap in target.track.gaps() {
       gaps.push([period(night, gap.interval), target.name, gap.reason.message])
     }
   }
 
   if not gaps.is_empty() {
-    plan.add("\nUnrefined spans, left out of the schedule:\n")
-    plan.add(indented_table(gaps, []))
+    text.add("\nUnrefined spans, left out of the schedule:\n")
+    text.add(indented_table(gaps, []))
   }
 
-  plan
+  text
 }
 
 // The windows come in the order that they open.

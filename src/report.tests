@@ -42,7 +42,7 @@ test "a plan has the windows in order, and then what was left out" {
     target("Low", 0, [180.0; 5]),
     target("Early", 0, [45.0; 5]),
   ]
-  expect night_plan(still_night(), targets, Layout { row_minutes: 5 }) == """
+  expect night_plan(still_night(), Plan { targets }, Layout { row_minutes: 5 }) == """
     Dark from 2027-01-07 23:58 to 2027-01-08 00:06 UTC
 
     23:58-00:06  Early  (8 min)
@@ -84,7 +84,7 @@ fn target_with(name: Str, minutes: [Minute; 8]) -> Target {
 
 test "every window and every unrefined span is printed, once" (a: [Minute; 8], b: [Minute; 8]) {
   targets = [target_with("A", a), target_with("B", b)]
-  printed = Printed.read(night_plan(still_night(), targets, Layout { row_minutes: 1 }))
+  printed = Printed.read(night_plan(still_night(), Plan { targets }, Layout { row_minutes: 1 }))
   (name, minutes) = each(("A", a), ("B", b))
   for at, minute in minutes {
     expect printed.windows.count(window => window.has(name, at)) == Int(minute is :overhead)

@@ -58,19 +58,23 @@ pub fn Track.new(minute_count: Size, tolerance: F64) -> Track {
 // `rough` has the spans among them that failed the midpoint check, and could be fetched again.
 pub data Update { replaced: Interval, rough: List<Span> = [] }
 
+// It only touches the grid's minutes, unless the server has changed its positions.
+spec fn Update.is_for(self, grid: Grid, before: Track, after: Track) -> Bool {
+  (after.is_revised or (@replaced.start == grid.start and @replaced.end == grid.end()))
+    and after.minutes.size == before.minutes.size
+    and (every minute, coverage in after.minutes {
+      @replaced.has(minute) or coverage == before.minutes[minute]
+    })
+    and every span in @rough {
+      grid.start <= span.interval.start and span.interval.end <= grid.end()
+    }
+}
+
 // Fetches a grid's positions into the track, unless the target has been given up.
 pub fn Track.fetch(edit self, grid: Grid, fetch: fn() -> List<Position> fails Reason) -> Update {
   claim @minutes.size == old @minutes.size and identical(@tolerance, old @tolerance)
-
-  // It only touches the grid's minutes, unless the server has changed its positions.
-  claim @is_revised or (result.replaced.start == grid.start and result.replaced.end == grid.end())
-  claim every minute, coverage in @minutes {
-    result.replaced.has(minute) or coverage == (old @minutes)[minute]
-  }
-
-  claim every span in result.rough {
-    grid.start <= span.interval.start and span.interval.end <= grid.end()
-  }
+  claim result.is_for(grid, old self, self)
+  claim if (old self).needs_every_minute() { @needs_every_minute() }
 
   if @is_revised { return Update { replaced: grid.interval() } }
   positions = fetch() catch reason {
@@ -87,6 +91,8 @@ fn Track.add_reply(edit self, take reply: Reply) -> Update {
   require not @is_revised
   claim @minutes.size == old @minutes.size and identical(@tolerance, old @tolerance)
   claim @replies == old @replies + [Frozen.of(reply)]
+  claim if (old self).needs_every_minute() { @needs_every_minute() }
+  claim result.is_for(reply.grid, old self, self)
 
   kept = Frozen.of(reply)
   @is_revised = @replies.any(earlier => kept.contradicts(earlier, @tolerance))
@@ -137,6 +143,11 @@ pub fn Track.give_up(edit self, interval: Interval, reason: Reason) {
 // Returns true if a span couldn't be refined, as opposed to one that nothing needed.
 pub fn Track.has_failed_span(self) -> Bool {
   @minutes.any(coverage => coverage is :unrefined(reason) and reason is not :not_needed)
+}
+
+// No minute was left unrefined just because nothing needed it.
+pub spec fn Track.needs_every_minute(self) -> Bool {
+  every coverage in @minutes { coverage is not :unrefined(:not_needed) }
 }
 
 pub data Gap { interval: Interval, reason: Reason }
