@@ -73,7 +73,11 @@ pub fn Plan.make(
       tolerance,
       fetch,
     )
-    Plan { targets: targets_of(setup, night, tracks), agenda: settled }
+    targets = targets_of(setup, night, tracks)
+
+    // This step keeps the proofs of `run` quick.
+    prove have_right_agenda(targets, settled, setup, night)
+    Plan { targets, agenda: settled }
   } else {
     tracks = refinement.refine(
       setup.targets.size,
