@@ -1,8 +1,16 @@
-"""A stand-in ephemeris server with made-up asteroids. Usage: python3 demo/server.py PORT"""
+"""A stand-in ephemeris server with made-up asteroids.
+
+Usage: python3 demo/server.py PORT [COMMAND...]
+
+With a command, it runs that once it's listening, with EPHEMERIS_URL set, and exits as that does.
+"""
 import http.server
 import json
 import math
+import os
+import subprocess
 import sys
+import threading
 import time
 import urllib.parse
 from datetime import datetime, timedelta
@@ -66,5 +74,15 @@ class Handler(http.server.BaseHTTPRequestHandler):
         pass
 
 
+def run_beside(server, command):
+    threading.Thread(target=server.serve_forever, daemon=True).start()
+    url = f"http://127.0.0.1:{server.server_port}"
+    return subprocess.run(command, env={**os.environ, "EPHEMERIS_URL": url}).returncode
+
+
 if __name__ == "__main__":
-    Server(int(sys.argv[1])).serve_forever()
+    port, *command = sys.argv[1:]
+    server = Server(int(port))
+    if command:
+        sys.exit(run_beside(server, command))
+    server.serve_forever()

@@ -8,6 +8,7 @@ import pathlib
 import re
 import subprocess
 import sys
+import textwrap
 import threading
 from datetime import datetime, timedelta
 
@@ -96,6 +97,23 @@ def check_every_minute(plan, site):
                 assert altitude >= (40 if 270 <= azimuth <= 300 else 30), line
             checked += 1
     return checked
+
+
+# Runs each of README.md's commands that start the demo server, and looks for the plan below it.
+def the_examples_in_the_readme():
+    readme = (DEMO.parent / "README.md").read_text()
+    pattern = r"demo/server.py 8765 tmp/main (.*)\n\n\S.*\n\n((?:    .*\n|\n)+)"
+    examples = re.findall(pattern, readme)
+    assert len(examples) == 3
+    port = str(next(ports))
+    settings = {**os.environ, "XDG_STATE_HOME": os.path.abspath("state")}
+    for (arguments, shown), exit_code in zip(examples, (1, 0, 0)):
+        command = [sys.executable, "demo/server.py", port, os.environ["PROGRAM"]]
+        run = subprocess.Popen(
+            command + arguments.split(), cwd=DEMO.parent, env=settings, stdout=subprocess.PIPE, text=True
+        )
+        plan = finish(run, exit_code)
+        assert textwrap.dedent(shown).strip() in plan, plan
 
 
 def three_demo_runs_at_once():
@@ -216,6 +234,7 @@ def many_fast_targets_in_order_in_the_longest_night():
         assert plan.count("positions are missing") == 100 - block_count, plan
 
 
+the_examples_in_the_readme()
 three_demo_runs_at_once()
 many_targets_in_the_longest_night_at_the_finest_step()
 a_plan_that_waits_to_be_read_holds_up_no_other_run()
