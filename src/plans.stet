@@ -47,6 +47,26 @@ pub spec fn have_right_agenda(
   }
 }
 
+// Names the tracks that `have_right_agenda` asks for.
+proof fn tracks_show_agenda_is_right(
+  tracks: [Track],
+  targets: [Target],
+  settled: Agenda,
+  setup: Setup,
+  night: Night,
+) {
+  require tracks.size == targets.size and tracks.size <= Size.max_items()
+  require every i, target in targets { identical(target.track, tracks[i]) }
+  require settled.is_right_for(
+    tracks,
+    setup.block_lengths(),
+    setup.slew_minutes,
+    night,
+    setup.limits,
+  )
+  claim have_right_agenda(targets, settled, setup, night)
+}
+
 // `fetch` is given a target's index, and returns its position at each of a grid's samples.
 pub fn Plan.make(
   setup: Setup,
@@ -64,19 +84,11 @@ pub fn Plan.make(
   Setup { limits, step_minutes, .. } = setup
   tolerance = setup.tolerance_arcsec / 3600.0
   if wants_order {
-    (tracks, settled) = agenda.settle(
-      setup.block_lengths(),
-      setup.slew_minutes,
-      night,
-      limits,
-      step_minutes,
-      tolerance,
-      fetch,
-    )
+    lengths = setup.block_lengths()
+    (tracks, settled) =
+      agenda.settle(lengths, setup.slew_minutes, night, limits, step_minutes, tolerance, fetch)
     targets = targets_of(setup, night, tracks)
-
-    // This step keeps the proofs of `run` quick.
-    prove have_right_agenda(targets, settled, setup, night)
+    proof tracks_show_agenda_is_right(tracks, targets, settled, setup, night)
     Plan { targets, agenda: settled }
   } else {
     tracks = refinement.refine(
